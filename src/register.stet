@@ -1,0 +1,78 @@
+// What has been issued so far, and what the next issue set would change. Nothing here uses a port.
+import ./revision { Revision }
+
+// A hash of a sheet's contents.
+pub type Digest = Text
+
+// The sheets that are in the folder now, by file name.
+pub type Contents = Map<Text, Digest>
+
+// One revision of one drawing.
+pub data Version { revision: Revision, digest: Digest, first_set: Int }
+
+// What an issue set found under one name.
+pub type Event =
+  | added     // The name has never been issued before.
+  | stayed    // It was in the previous set too.
+  | restored  // It was in an earlier set, but not the previous one.
+  | deleted   // It was in the previous set, and is gone.
+  | absent    // It's gone, and that has been reported.
+
+pub data Sheet { version: Version, old_revision: Revision?, event: Event }
+
+// The state as of the latest issue set, whose number is 0 before the first. Names that have left
+// the folder are kept, so that one that comes back doesn't use its letters again.
+pub data Register { set_number: Size = 0, sheets: Map<Text, Sheet> = Map() }
+
+pub fn Sheet.is_in_set(self) -> Bool {
+  match @event {
+    :added | :stayed | :restored => true
+    :deleted | :absent => false
+  }
+}
+
+pub fn Sheet.has_new_revision(self) -> Bool { @old_revision != @version.revision }
+
+// Whether the set that has this entry has anything to say about it.
+pub fn Sheet.is_changed(self) -> Bool {
+  match @event {
+    :added | :restored | :deleted => true
+    :stayed => @has_new_revision()
+    :absent => false
+  }
+}
+
+pub fn Register.has_changes(self) -> Bool { @sheets.any((_, sheet) => sheet.is_changed()) }
+
+// Returns the register as it would be if these contents were issued now.
+pub fn Register.next_set(self, contents: Contents) -> Register {
+  set_number = @set_number + 1
+  var sheets = Map<Text, Sheet>()
+  for name, sheet in @sheets { sheets[name] = sheet.when_missing() }
+  for name, digest in contents { sheets[name] = @when_found(name, digest) }
+  Register { set_number, sheets }
+}
+
+fn Sheet.when_missing(self) -> Sheet {
+  event: Event = if @is_in_set() { :deleted } else { :absent }
+  Sheet { version: @version, old_revision: @version.revision, event }
+}
+
+fn Register.when_found(self, name: Str, digest: Digest) -> Sheet {
+  set_number = @set_number + 1
+  earlier = @sheets.get(name) else {
+    version = Version { revision: Revision.first(), digest, first_set: set_number }
+    return Sheet { version, old_revision: none, event: :added }
+  }
+
+  Sheet {
+    version: earlier.version.with_contents(digest, set_number),
+    old_revision: earlier.version.revision,
+    event: if earlier.is_in_set() { :stayed } else { :restored },
+  }
+}
+
+fn Version.with_contents(self, digest: Digest, set_number: Int) -> Version {
+  if digest == @digest { return self }
+  Version { revision: @revision.next(), digest, first_set: set_number }
+}

@@ -1,0 +1,52 @@
+// Reads a folder that's written as "a=1 b=2", with a name and its contents for each sheet.
+fn folder(text: Str) -> Contents {
+  var contents = Contents()
+  for word in text.words() {
+    (name, digest) = word.cut('=')
+    contents[name] = digest else panic("each sheet has contents")
+  }
+
+  contents
+}
+
+fn issue_each(folders: [Str]) -> Register {
+  var register = Register {}
+  for text in folders { register = register.next_set(folder(text)) }
+  register
+}
+
+// Issues each folder in turn, and describes the last set.
+fn last_set(folders: [Str]) -> Text {
+  register = issue_each(folders)
+  var lines = List<Text>()
+  for name, sheet in register.sheets {
+    if sheet.event is :absent { continue }
+    old_letters = sheet.old_revision?.text() else "-"
+    lines.push("{name} {old_letters}>{sheet.version.revision} {sheet.event}")
+  }
+
+  lines.sorted().join(", ").replace(":", "")
+}
+
+test "new sheets start at A" { expect last_set(["a=1 b=2"]) == "a ->A added, b ->A added" }
+
+test "only a sheet whose contents changed gets a new letter" {
+  expect last_set(["a=1 b=2", "a=3 b=2"]) == "a A>B stayed, b A>A stayed"
+  expect issue_each(["a=1", "a=2"]).has_changes()
+  expect not issue_each(["a=1", "a=2", "a=2"]).has_changes()
+}
+
+test "going back to the contents of an older set is a new revision" {
+  expect last_set(["a=1", "a=2", "a=1"]) == "a B>C stayed"
+}
+
+test "a deleted sheet is reported once" {
+  expect last_set(["a=1 b=2", "b=2"]) == "a A>A deleted, b A>A stayed"
+  expect issue_each(["a=1", ""]).has_changes()
+  expect last_set(["a=1 b=2", "b=2", "b=2"]) == "b A>A stayed"
+}
+
+test "a deleted sheet that comes back goes on from its last letter" {
+  expect last_set(["a=1", "a=2", "", "a=2"]) == "a B>B restored"
+  expect last_set(["a=1", "a=2", "", "", "a=3"]) == "a B>C restored"
+}
