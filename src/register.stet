@@ -1,4 +1,5 @@
 // What has been issued so far, and what the next issue set would change. Nothing here uses a port.
+import ./renames
 import ./revision { Revision }
 
 // A hash of a sheet's contents.
@@ -12,11 +13,13 @@ pub data Version { revision: Revision, digest: Digest, first_set: Int }
 
 // What an issue set found under one name.
 pub type Event =
-  | added     // The name has never been issued before.
-  | stayed    // It was in the previous set too.
-  | restored  // It was in an earlier set, but not the previous one.
-  | deleted   // It was in the previous set, and is gone.
-  | absent    // It's gone, and that has been reported.
+  | added               // The name has never been issued before.
+  | stayed              // It was in the previous set too.
+  | restored            // It was in an earlier set, but not the previous one.
+  | renamed_from(Text)  // The sheet had that name in the previous set.
+  | renamed_to(Text)    // It was in the previous set, and the sheet now has that name.
+  | deleted             // It was in the previous set, and is gone.
+  | absent              // It's gone, and that has been reported.
 
 pub data Sheet { version: Version, old_revision: Revision?, event: Event }
 
@@ -26,8 +29,8 @@ pub data Register { set_number: Size = 0, sheets: Map<Text, Sheet> = Map() }
 
 pub fn Sheet.is_in_set(self) -> Bool {
   match @event {
-    :added | :stayed | :restored => true
-    :deleted | :absent => false
+    :added | :stayed | :restored | :renamed_from(_) => true
+    :renamed_to(_) | :deleted | :absent => false
   }
 }
 
@@ -36,7 +39,7 @@ pub fn Sheet.has_new_revision(self) -> Bool { @old_revision != @version.revision
 // Whether the set that has this entry has anything to say about it.
 pub fn Sheet.is_changed(self) -> Bool {
   match @event {
-    :added | :restored | :deleted => true
+    :added | :restored | :renamed_from(_) | :renamed_to(_) | :deleted => true
     :stayed => @has_new_revision()
     :absent => false
   }
@@ -46,29 +49,64 @@ pub fn Register.has_changes(self) -> Bool { @sheets.any((_, sheet) => sheet.is_c
 
 // Returns the register as it would be if these contents were issued now.
 pub fn Register.next_set(self, contents: Contents) -> Register {
-  set_number = @set_number + 1
+  pairs = renames.find(self, contents)
   var sheets = Map<Text, Sheet>()
-  for name, sheet in @sheets { sheets[name] = sheet.when_missing() }
-  for name, digest in contents { sheets[name] = @when_found(name, digest) }
-  Register { set_number, sheets }
+  for name, sheet in @sheets { sheets[name] = sheet.when_missing(pairs.new_names.get(name)) }
+  for name, digest in contents {
+    sheets[name] = @when_found(name, digest, pairs.old_names.get(name))
+  }
+
+  Register { set_number: @set_number + 1, sheets }
 }
 
-fn Sheet.when_missing(self) -> Sheet {
-  event: Event = if @is_in_set() { :deleted } else { :absent }
+// Whether the file at `new_name` may carry on the letters of the sheet that was at `old_name`.
+pub fn Register.may_rename(self, contents: Contents, old_name: Str, new_name: Str) -> Bool {
+  sheet = @sheets.get(old_name) else return false
+  digest = contents.get(new_name) else return false
+  if not sheet.is_in_set() or contents.has(old_name) { return false }
+
+  // Builders may hold prints under the new name already, so it mustn't reuse one of their letters.
+  earlier = @sheets.get(new_name) else return true
+  not earlier.is_in_set()
+    and sheet.version.with_contents(digest, @set_number + 1).can_follow(earlier.version)
+}
+
+fn Version.can_follow(self, earlier: Version) -> Bool {
+  earlier.revision.is_before(@revision)
+    or (earlier.revision == @revision and earlier.digest == @digest)
+}
+
+fn Sheet.when_missing(self, new_name: Str?) -> Sheet {
+  event: Event = if new_name is some(name) {
+    :renamed_to(name)
+  } else if @is_in_set() {
+    :deleted
+  } else {
+    :absent
+  }
+
   Sheet { version: @version, old_revision: @version.revision, event }
 }
 
-fn Register.when_found(self, name: Str, digest: Digest) -> Sheet {
+fn Register.when_found(self, name: Str, digest: Digest, old_name: Str?) -> Sheet {
   set_number = @set_number + 1
-  earlier = @sheets.get(name) else {
+  earlier = @sheets.get(old_name else name) else {
     version = Version { revision: Revision.first(), digest, first_set: set_number }
     return Sheet { version, old_revision: none, event: :added }
+  }
+
+  event: Event = if old_name is some(from) {
+    :renamed_from(from)
+  } else if earlier.is_in_set() {
+    :stayed
+  } else {
+    :restored
   }
 
   Sheet {
     version: earlier.version.with_contents(digest, set_number),
     old_revision: earlier.version.revision,
-    event: if earlier.is_in_set() { :stayed } else { :restored },
+    event,
   }
 }
 

@@ -25,7 +25,7 @@ fn last_set(folders: [Str]) -> Text {
     lines.push("{name} {old_letters}>{sheet.version.revision} {sheet.event}")
   }
 
-  lines.sorted().join(", ").replace(":", "")
+  lines.sorted().join(", ").replace(":", "").replace(`"`, "")
 }
 
 test "new sheets start at A" { expect last_set(["a=1 b=2"]) == "a ->A added, b ->A added" }
@@ -49,4 +49,32 @@ test "a deleted sheet is reported once" {
 test "a deleted sheet that comes back goes on from its last letter" {
   expect last_set(["a=1", "a=2", "", "a=2"]) == "a B>B restored"
   expect last_set(["a=1", "a=2", "", "", "a=3"]) == "a B>C restored"
+}
+
+test "a renamed sheet keeps its letter" {
+  expect last_set(["a=1", "a=2", "b=2"]) == "a B>B renamed_to(b), b B>B renamed_from(a)"
+  expect last_set(["a=1", "b=1", "b=2"]) == "b A>B stayed"
+}
+
+test "a sheet can be renamed back to a name that it had" {
+  expect last_set(["a=1", "b=1", "a=1"]) == "a A>A renamed_from(b), b A>A renamed_to(a)"
+  expect last_set(["a=1", "b=1", "b=2", "a=2"]) == "a B>B renamed_from(b), b B>B renamed_to(a)"
+}
+
+test "a copy is a new sheet, even if the original is then edited" {
+  expect last_set(["a=1", "a=2", "a=3 b=2"]) == "a B>C stayed, b ->A added"
+}
+
+test "sheets with the same contents pair up one to one" {
+  expect last_set(["a=1", "b=1 c=1"]) == "a A>A renamed_to(b), b A>A renamed_from(a), c ->A added"
+  expect last_set(["a=1 b=1", "c=1"]) == "a A>A renamed_to(c), b A>A deleted, c A>A renamed_from(a)"
+}
+
+test "a name that's still in the folder is the same sheet" {
+  expect last_set(["a=1 b=2", "a=2 b=1"]) == "a A>B stayed, b A>B stayed"
+  expect last_set(["a=1 b=2", "b=1"]) == "a A>A deleted, b A>B stayed"
+}
+
+test "a rename onto an old name doesn't reuse that name's letters" {
+  expect last_set(["a=1 b=3", "a=2 b=3", "b=3", "a=3"]) == "a B>C restored, b A>A deleted"
 }
