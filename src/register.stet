@@ -1,5 +1,7 @@
 // What has been issued so far, and what the next issue set would change. Nothing here uses a port.
-import ./renames
+part register_rules
+
+import ./renames { Renames }
 import ./revision { Revision }
 
 // A hash of a sheet's contents.
@@ -49,14 +51,45 @@ pub fn Register.has_changes(self) -> Bool { @sheets.any((_, sheet) => sheet.is_c
 
 // Returns the register as it would be if these contents were issued now.
 pub fn Register.next_set(self, contents: Contents) -> Register {
+  claim result.set_number == @set_number + 1
+  claim every name: Text {
+    result.sheets.has(name) == (@sheets.has(name) or contents.has(name))
+  }
+
+  claim every name, sheet in result.sheets { sheet.is_in_set() == contents.has(name) }
+  claim every name, sheet in result.sheets { follows_rules(self, contents, name, sheet) }
+
+  // A sheet that's said to be renamed is in the set under its new name, and the other way around.
+  claim every name, sheet in result.sheets {
+    if sheet.event is :renamed_to(to) { result.sheets.get(to)?.event == :renamed_from(name) }
+  }
+
+  claim every name, sheet in result.sheets {
+    if sheet.event is :renamed_from(from) { result.sheets.get(from)?.event == :renamed_to(name) }
+  }
+
   pairs = renames.find(self, contents)
   var sheets = Map<Text, Sheet>()
-  for name, sheet in @sheets { sheets[name] = sheet.when_missing(pairs.new_names.get(name)) }
-  for name, digest in contents {
-    sheets[name] = @when_found(name, digest, pairs.old_names.get(name))
+  for name in @sheets.keys() + contents.keys().filter(name => not @sheets.has(name)) {
+    invariant every done, sheet in sheets {
+      follows_rules(self, contents, done, sheet) and shows_pair(pairs, done, sheet)
+    }
+
+    sheets[name] = @next_sheet(name, contents, pairs)
   }
 
   Register { set_number: @set_number + 1, sheets }
+}
+
+fn Register.next_sheet(self, name: Str, contents: Contents, pairs: Renames) -> Sheet {
+  proved require @sheets.has(name) or contents.has(name)
+  proved require every from, to in pairs.new_names { @may_rename(contents, from, to) }
+  claim follows_rules(self, contents, name, result) and shows_pair(pairs, name, result)
+
+  match contents.get(name) {
+    some(digest) => @when_found(name, digest, pairs.old_names.get(name))
+    none => @sheets[name].when_missing(pairs.new_names.get(name))
+  }
 }
 
 // Whether the file at `new_name` may carry on the letters of the sheet that was at `old_name`.

@@ -78,3 +78,25 @@ test "a name that's still in the folder is the same sheet" {
 test "a rename onto an old name doesn't reuse that name's letters" {
   expect last_set(["a=1 b=3", "a=2 b=3", "b=3", "a=3"]) == "a B>C restored, b A>A deleted"
 }
+
+// Few names and few contents, so that names come back and sheets are often alike.
+type Name = a | b | c | d
+type Drawing = plan | section | detail
+
+test "over any history, a name and a letter stand for one drawing" (
+  history: List<List<(Name, Drawing)>>,
+) {
+  var register = Register {}, previous = Contents(), prints = Map<(Text, Text), Digest>()
+  for files in history {
+    var contents = Contents()
+    for (name, drawing) in files { contents[name.name] = drawing.name }
+    register = register.next_set(contents)
+    expect register.has_changes() == (contents != previous)
+    for name, digest in contents {
+      letters = register.sheets[name].version.revision.text()
+      expect prints.get_or_insert((name, letters), digest) == digest
+    }
+
+    previous = contents
+  }
+}

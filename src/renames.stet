@@ -6,10 +6,14 @@ pub type Renames {
   pub readonly new_names: Map<Text, Text> = Map(),
   pub readonly old_names: Map<Text, Text> = Map(),
 }
+  claim every from, to in @new_names { @old_names.get(to) == from }
+  claim every to, from in @old_names { @new_names.get(from) == to }
 
 // Pairs each missing sheet with a new file that has the same contents. If several are alike, they
 // pair up in order.
 pub fn find(register: Register, contents: Contents) -> Renames {
+  claim every from, to in result.new_names { register.may_rename(contents, from, to) }
+
   var renames = Renames {}
   var missing = Map<Digest, Deque<Text>>()
   for name, sheet in register.sheets {

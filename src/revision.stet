@@ -19,6 +19,12 @@ pub fn Revision.is_before(self, other: Revision) -> Bool {
     or (@letters.size == other.letters.size and @letters < other.letters)
 }
 
+// It comes strictly after `earlier`, and no revision lies between them.
+pub spec fn Revision.is_next_after(self, earlier: Revision) -> Bool {
+  earlier.is_before(self)
+    and every other: Revision { not (earlier.is_before(other) and other.is_before(self)) }
+}
+
 pub fn Revision.next(self) -> Revision {
   claim not result.letters.has('I') and not result.letters.has('O')
   claim @is_before(result)
