@@ -1,26 +1,35 @@
-// sheet-register status FOLDER
+// sheet-register status|issue FOLDER
 //
 // Keeps the revision letters of the drawing sheets in FOLDER.
 import cli
 import io
-import ./register { Register }
+import ./issuing
+import ./records
 import ./reports
 import ./sheets
 
 // Keeps the revision letters of a folder of drawing sheets.
 type Command =
   | status(folder: cli.File)  // list the sheets that are pending
+  | issue(folder: cli.File)   // declare an issue set, and print its transmittal
 
 Command is cli.Cli
 
+// No transmittal is even composed until the register that it describes has been saved.
+claim before reports.transmittal(register, _) {
+  last records.save_register(_, set) returned _ and identical(set.register, register)
+}
+
 fn status(top: Path) {
-  next = Register {}.next_set(sheets.read_contents(io.Folder.open_to_read(top)))
+  folder = io.Folder.open_to_read(top)
+  next = records.load_register(folder).next_set(sheets.read_contents(folder))
   io.write_stdout(reports.pending(next))
 }
 
 fn run(command: Command) {
   match command {
     :status(folder) => status(folder.path())
+    :issue(folder) => issuing.issue(folder.path())
   }
 }
 

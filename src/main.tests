@@ -1,5 +1,7 @@
 // These tests run the real main on a simulated machine.
-import server/scenarios { CommandResult, run_command, write_file }
+import server/scenarios {
+  CommandResult, check_concurrent, read_file, remove_file, run_command, write_file,
+}
 
 // Runs a test's commands in an office whose folder has two sheets.
 fn with_office(scene: fn()) {
@@ -32,5 +34,84 @@ test "a wrong folder or command is refused" with scenarios {
     expect run_command("status jbo")
       == CommandResult { exit_code: 1, stderr: "sheet-register: \"jbo\": no such file or folder\n" }
     expect run_command("status").exit_code == 2
+  })
+}
+
+// The rows of a transmittal or a pending list, on one line.
+fn rows(report: Str) -> Text {
+  (_, some(body)) = report.cut_text("Change\n") else return ""
+  body.lines().map(line => line.words().list().join(" ")).join("; ")
+}
+
+// Issues a set, and returns the rows of its transmittal.
+fn issue_rows() -> Text {
+  result = run_command("issue job")
+  expect result.exit_code == 0
+  rows(result.stdout)
+}
+
+test "an issue set writes the table and the transmittal, and is logged" with scenarios {
+  with_office(() => {
+    expect issue_rows() == "a.dwg - A new; b.dwg - A new"
+    write_file("job/a.dwg", "plan, with a door")
+    write_file("job/b.dwg", "section")  // It's saved again with no change.
+    expect rows(run_command("status job").stdout) == "a.dwg A B revised"
+
+    result = run_command("issue job")
+    expect rows(result.stdout) == "a.dwg A B revised; b.dwg A A unchanged"
+    expect result.stderr == "info: set issued set=2 sheets=2 new_revisions=1\n"
+    expect read_file("job/register/transmittal-002.txt") == result.stdout
+    expect read_file("job/register/revisions.csv")
+      == "\u{feff}Sheet,Revision,Since set,Status\r\na.dwg,B,2,current\r\nb.dwg,A,1,current\r\n"
+  })
+}
+
+test "no set is issued if nothing has changed" with scenarios {
+  with_office(() => {
+    _ = issue_rows()
+    expect run_command("issue job")
+      == CommandResult { stdout: "Nothing is pending for issue set 2.\n" }
+    expect read_file("job/register/transmittal-002.txt") is none
+  })
+}
+
+test "renamed and deleted sheets are on the transmittal" with scenarios {
+  with_office(() => {
+    _ = issue_rows()
+    for name in ["a.dwg", "b.dwg"] { remove_file("job/{name}") }
+    write_file("job/c.dwg", "plan")
+    expect issue_rows() == "b.dwg A - deleted; c.dwg A A renamed from a.dwg"
+  })
+}
+
+test "a damaged register is refused, and left as it is" with scenarios {
+  with_office(() => {
+    _ = issue_rows()
+    saved = read_file("job/register/register.json") else panic("a set was issued")
+    damaged = each("", "\{}", saved.first_bytes(90), saved.replace(`"A"`, `"I"`))
+    write_file("job/register/register.json", damaged)
+    result = run_command(each("issue job", "status job"))
+    expect result.exit_code == 1 and result.stderr.contains("is damaged")
+    expect read_file("job/register/register.json") == damaged
+  })
+}
+
+test "a lost register doesn't start the letters again" with scenarios {
+  with_office(() => {
+    _ = issue_rows()
+    remove_file("job/register/register.json")
+    result = run_command("issue job")
+    expect result.exit_code == 1 and result.stderr.contains("missing or out of date")
+    expect read_file("job/register/register.json") is none
+  })
+}
+
+test "two commands at once act as if one ran after the other" with scenarios {
+  with_office(() => {
+    _ = issue_rows()
+    write_file("job/a.dwg", "plan, with a door")
+    check_concurrent(each("issue job", "status job"), each("issue job", "status job"), reads: [
+      "status job",
+    ])
   })
 }

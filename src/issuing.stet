@@ -1,0 +1,46 @@
+// The issue command.
+import error
+import io
+import logging
+import ./records { IssueSet }
+import ./register { Register }
+import ./reports
+import ./sheets
+
+pub fn issue(top: Path) {
+  folder = io.Folder.open_to_read(top)
+  store = records.open(top)
+
+  // The sheets are read under the lock too, or an older reading could be issued after a newer one.
+  _lock = store.lock()
+  register = records.load_register(folder)
+  next = register.next_set(sheets.read_contents(folder))
+  if not next.has_changes() {
+    io.write_stdout(reports.pending(next))
+    return
+  }
+
+  // Issuing from a register that was lost, or restored from a backup, would reuse letters.
+  name = records.transmittal_name(next.set_number)
+  if store.exists(name) {
+    fail error.other(
+      "{store.name_of(name)} already exists, so the register is missing or out of date"
+    )
+  }
+
+  publish(store, IssueSet { issued_at: Clock.now(), register: next })
+}
+
+fn publish(store: io.Folder, set: IssueSet) {
+  transmittal = records.publish(store, set)
+  log_set(set.register)
+  io.write_stdout(transmittal)
+}
+
+pub fn log_set(register: Register) {
+  logging.log(:info, "set issued", numbers: [
+    ("set", register.set_number),
+    ("sheets", register.sheets.count((_, sheet) => sheet.is_in_set())),
+    ("new_revisions", register.sheets.count((_, sheet) => sheet.has_new_revision())),
+  ])
+}

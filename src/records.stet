@@ -1,0 +1,49 @@
+// The files that the program keeps in FOLDER/register.
+import error
+import io
+import json { Json }
+import ./register { Register }
+import ./reports
+
+pub const folder_name = "register"
+pub const register_name = "register.json"
+const table_name = "revisions.csv"
+
+// What the register file holds. It has all that the set's table and transmittal are made from.
+pub data IssueSet { issued_at: Moment, register: Register }
+pub IssueSet is Json { is_saved = true }
+
+pub fn open(top: Path) -> io.Folder { io.Folder.open_or_create("{top}/register") }
+
+// Returns none if no set has been issued.
+pub fn latest_set(sheets: io.Folder) -> IssueSet? {
+  path = "{folder_name}/{register_name}"
+  saved = sheets.read(path) catch io.Error { reason: :missing, .. } { return none }
+  json.decode_saved<IssueSet>(saved) catch e {
+    fail error.other("{sheets.name_of(path)} is damaged: {e}")
+  }
+}
+
+pub fn load_register(sheets: io.Folder) -> Register {
+  latest_set(sheets)?.register else Register {}
+}
+
+pub fn transmittal_name(set_number: Int) -> Text { "transmittal-{set_number.zero_pad(3)}.txt" }
+
+// Writes the set's files, and returns its transmittal. That comes last, so that nobody can be sent
+// letters that the register doesn't have.
+pub fn publish(folder: io.Folder, set: IssueSet) -> Text {
+  save_register(folder, set)
+  folder.save(table_name, reports.revision_table(set.register))
+  transmittal = reports.transmittal(set.register, set.issued_at)
+  folder.save_new(transmittal_name(set.register.set_number), transmittal)
+  transmittal
+}
+
+fn save_register(folder: io.Folder, set: IssueSet) {
+  claim if succeeds {
+    io.Folder.save(path: register_name, durable: true) returned _
+  }
+
+  folder.save(register_name, json.pretty(json.encode(set)) + "\n")
+}
