@@ -13,10 +13,11 @@ pub fn issue(top: Path) {
 
   // The sheets are read under the lock too, or an older reading could be issued after a newer one.
   _lock = store.lock()
-  register = records.load_register(folder)
-  next = register.next_set(sheets.read_contents(folder))
+  latest = records.latest_set(folder)
+  was_unfinished = latest is some(set) and finish(store, set)
+  next = (latest?.register else Register {}).next_set(sheets.read_contents(folder))
   if not next.has_changes() {
-    io.write_stdout(reports.pending(next))
+    if not was_unfinished { io.write_stdout(reports.pending(next)) }
     return
   }
 
@@ -29,6 +30,21 @@ pub fn issue(top: Path) {
   }
 
   publish(store, IssueSet { issued_at: Clock.now(), register: next })
+}
+
+// Completes a set whose run stopped after saving the register. Returns whether that was needed.
+fn finish(store: io.Folder, set: IssueSet) -> Bool {
+  if store.exists(records.transmittal_name(set.register.set_number)) {
+    store.sync()  // That run may have stopped before the transmittal's name reached the disk.
+    return false
+  }
+
+  // The register is saved again too, since a save that failed may be readable but not on the disk.
+  logging.log(:warn, "finishing a set that has no transmittal", numbers: [
+    ("set", set.register.set_number),
+  ])
+  publish(store, set)
+  true
 }
 
 fn publish(store: io.Folder, set: IssueSet) {

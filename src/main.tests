@@ -1,6 +1,7 @@
 // These tests run the real main on a simulated machine.
 import server/scenarios {
-  CommandResult, check_concurrent, read_file, remove_file, run_command, write_file,
+  CommandResult, check_all_or_nothing, check_concurrent, read_file, remove_file, run_command,
+  write_file,
 }
 
 // Runs a test's commands in an office whose folder has two sheets.
@@ -113,5 +114,28 @@ test "two commands at once act as if one ran after the other" with scenarios {
     check_concurrent(each("issue job", "status job"), each("issue job", "status job"), reads: [
       "status job",
     ])
+  })
+}
+
+test "a set that has no transmittal is finished before the next one is issued" with scenarios {
+  with_office(() => {
+    first = run_command("issue job").stdout
+    remove_file("job/register/transmittal-001.txt")
+    expect run_command("issue job").stdout == first
+
+    remove_file("job/register/transmittal-001.txt")
+    write_file("job/a.dwg", "plan, with a door")
+    printed = run_command("issue job").stdout
+    second = read_file("job/register/transmittal-002.txt") else panic("the set was issued")
+    expect read_file("job/register/transmittal-001.txt") == first and printed == first + second
+    expect rows(second) == "a.dwg A B revised; b.dwg A A unchanged"
+  })
+}
+
+test "whatever fails, a set is issued whole and once" with scenarios {
+  with_office(() => {
+    if each(false, true) { _ = issue_rows() }
+    write_file("job/a.dwg", "plan, with a door")
+    check_all_or_nothing("issue job", reads: ["status job"])
   })
 }
