@@ -15,7 +15,7 @@ pub fn issue(top: Path) {
   _lock = store.lock()
   latest = records.latest_set(folder)
   was_unfinished = latest is some(set) and finish(store, set)
-  next = (latest?.register else Register {}).next_set(sheets.read_contents(folder))
+  next = (latest?.register else Register {}).next_set(sheets.read_settled(folder))
   if not next.has_changes() {
     if not was_unfinished { io.write_stdout(reports.pending(next)) }
     return

@@ -1,3 +1,4 @@
+import file_details
 import system { FakeDisk, FakeLog, FakeStdout }
 
 fn office() -> FakeDisk {
@@ -31,4 +32,11 @@ test "there's no transmittal if the register can't be written" {
   Disk.publish.answer_next(:failed(each(:full, :other)))
   expect issue("job") fails io.Error { path: "job/register/register.json", .. }
   expect io.list_names("job/register") == [] and Stdout.out.is_empty() and Log.lines.is_empty()
+}
+
+test "a sheet that can't be read stops the issue, and isn't taken as deleted" {
+  issue("job")
+  file_details.chmod("job/a.dwg", 0)
+  expect issue("job") fails io.Error { path: "job/a.dwg", reason: :denied, .. }
+  expect not io.exists("job/register/transmittal-002.txt")
 }

@@ -22,7 +22,8 @@ claim before reports.transmittal(register, _) {
 
 fn status(top: Path) {
   folder = io.Folder.open_to_read(top)
-  next = records.load_register(folder).next_set(sheets.read_contents(folder))
+  var scanner = sheets.Scanner.new()
+  next = records.load_register(folder).next_set(scanner.scan(folder))
   io.write_stdout(reports.pending(next))
 }
 

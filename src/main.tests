@@ -1,7 +1,7 @@
 // These tests run the real main on a simulated machine.
 import server/scenarios {
   CommandResult, check_all_or_nothing, check_concurrent, read_file, remove_file, run_command,
-  write_file,
+  start_command, wait, write_file,
 }
 
 // Runs a test's commands in an office whose folder has two sheets.
@@ -137,5 +137,35 @@ test "whatever fails, a set is issued whole and once" with scenarios {
     if each(false, true) { _ = issue_rows() }
     write_file("job/a.dwg", "plan, with a door")
     check_all_or_nothing("issue job", reads: ["status job"])
+  })
+}
+
+test "an issue waits for a save that's under way" with scenarios {
+  with_office(() => {
+    _ = issue_rows()
+    remove_file("job/a.dwg")  // The drafter's program has moved the old file away.
+    process = start_command("issue job")
+    for part in ["plan", "plan, with", "plan, with a door"] {
+      wait(300ms)
+      write_file("job/a.dwg", part)
+    }
+
+    expect process.wait_for_exit(1m) == 0
+    expect rows(process.stdout()) == "a.dwg A B revised; b.dwg A A unchanged"
+    expect run_command("status job").stdout == "Nothing is pending for issue set 3.\n"
+  })
+}
+
+test "nothing is issued while a sheet keeps changing" with scenarios {
+  with_office(() => {
+    process = start_command("issue job")
+    for size in 1..30 {
+      wait(300ms)
+      write_file("job/a.dwg", "x".repeat(size))
+    }
+
+    expect process.exit_code() == 1
+      and process.stderr().contains(`"job/a.dwg" is still being saved`)
+    expect read_file("job/register/register.json") is none
   })
 }

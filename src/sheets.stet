@@ -1,8 +1,14 @@
 // Reads the folder of sheets. Nothing here changes it.
 import codec
+import error
 import io
 import sha256
+import tasks
 import ./register { Contents, Digest }
+
+// How long the folder has to stay the same to count as settled, and how often to wait for that.
+const settling_time = 500ms
+const max_tries = 10
 
 // The backups, locks and unfinished saves that CAD programs and desktops leave beside a drawing.
 const ignored_endings: List<Text> = [
@@ -19,15 +25,57 @@ pub fn is_sheet_name(name: Str) -> Bool {
     or ignored_endings.any(ending => lower.ends_with(ending)))
 }
 
-pub fn read_contents(folder: io.Folder) -> Contents {
-  var contents = Contents()
+// Remembers what it has read, so that the next scan reads only the files that have changed.
+pub type Scanner { readings: Map<Text, Reading> = Map() }
+
+type Reading { stat: io.Stat, digest: Digest }
+
+pub fn Scanner.new() -> Scanner { Scanner {} }
+
+pub fn Scanner.scan(edit self, folder: io.Folder) -> Contents {
+  var readings = Map<Text, Reading>(), contents = Contents()
   for entry in list_sheets(folder) {
-    contents[entry.name] = digest_of(folder, entry.name) catch io.Error { reason: :missing, .. } {
-      continue
-    }
+    digest = @known_digest(entry)
+      else (digest_of(folder, entry.name) catch io.Error { reason: :missing, .. } { continue })
+    readings[entry.name] = Reading { stat: entry.stat, digest }
+    contents[entry.name] = digest
   }
 
+  @readings = readings
   contents
+}
+
+fn Scanner.known_digest(self, entry: io.Entry) -> Digest? {
+  reading = try @readings.get(entry.name)
+  if reading.stat == entry.stat { reading.digest } else { none }
+}
+
+// Reads every sheet at a moment when nobody is saving. Half-way through a save, a sheet may be cut
+// short, or be missing while its program swaps it for the new file.
+pub fn read_settled(folder: io.Folder) -> Contents {
+  var scanner = Scanner.new(), tries = 0
+  loop {
+    contents = scanner.scan(folder)
+    if tasks.sleep(settling_time) is not :woke { fail folder.error("", :canceled) }
+    name = scanner.unsettled_sheet(folder) else return contents
+    tries += 1
+    if tries == max_tries {
+      fail error.other("{folder.name_of(name)} is still being saved, or is open for writing")
+    }
+  }
+}
+
+// Finds a sheet that's open for writing, or has changed, arrived or gone since the last scan.
+fn Scanner.unsettled_sheet(self, folder: io.Folder) -> Text? {
+  // This comes before the listing, which then shows any write that was made before a close.
+  for name, _ in @readings {
+    if folder.is_open_for_writing(name) == true { return name }
+  }
+
+  entries = list_sheets(folder)
+  if entries.first_where(entry => @known_digest(entry) is none) is some(entry) { return entry.name }
+  listed = Set.of(entries.map(entry => entry.name))
+  @readings.keys().first_where(name => not listed.has(name))
 }
 
 fn list_sheets(folder: io.Folder) -> List<io.Entry> {

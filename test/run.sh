@@ -14,3 +14,23 @@ ln -s a.dwg job/link.dwg
 "$PROGRAM" status job > out
 expect_row out 'a.dwg - A new'
 [ "$(grep -c dwg out)" = 1 ]
+
+# A sheet that's open for writing holds up the issue.
+exec 3>> job/a.dwg
+if "$PROGRAM" issue job > out 2> err 3>&-; then echo "a half-saved sheet was issued"; exit 1; fi
+grep -q 'a.dwg" is still being saved' err
+exec 3>&-
+"$PROGRAM" issue job > out
+expect_row job/register/transmittal-001.txt 'a.dwg - A new'
+
+# An edit counts even if it keeps the size and the time, and a new time alone doesn't.
+touch -r job/a.dwg stamp
+echo PLAN > job/a.dwg
+touch -r stamp job/a.dwg
+latin1=$(printf 'fa\347ade.dwg')
+echo elevation > "job/$latin1"
+"$PROGRAM" issue job > out
+expect_row out 'a.dwg A B revised'
+touch job/a.dwg "job/$latin1"
+"$PROGRAM" issue job > out
+expect_row out 'Nothing is pending for issue set 3.'
