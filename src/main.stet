@@ -1,15 +1,18 @@
-// sheet-register status|issue FOLDER
+// sheet-register watch|status|issue FOLDER
 //
 // Keeps the revision letters of the drawing sheets in FOLDER.
 import cli
 import io
+import sockets
 import ./issuing
 import ./records
 import ./reports
 import ./sheets
+import ./watching
 
 // Keeps the revision letters of a folder of drawing sheets.
 type Command =
+  | watch(folder: cli.File)   // keep running, and mark sheets as pending as they're saved
   | status(folder: cli.File)  // list the sheets that are pending
   | issue(folder: cli.File)   // declare an issue set, and print its transmittal
 
@@ -29,6 +32,8 @@ fn status(top: Path) {
 
 fn run(command: Command) {
   match command {
+    :watch(folder) =>
+      _ = sockets.until_signal([:int, :term, :hup], 5s, () => watching.watch(folder.path()))
     :status(folder) => status(folder.path())
     :issue(folder) => issuing.issue(folder.path())
   }

@@ -1,7 +1,7 @@
 // These tests run the real main on a simulated machine.
 import server/scenarios {
   CommandResult, check_all_or_nothing, check_concurrent, read_file, remove_file, run_command,
-  start_command, wait, write_file,
+  set_disk_fault, start_command, wait, write_file,
 }
 
 // Runs a test's commands in an office whose folder has two sheets.
@@ -167,5 +167,86 @@ test "nothing is issued while a sheet keeps changing" with scenarios {
     expect process.exit_code() == 1
       and process.stderr().contains(`"job/a.dwg" is still being saved`)
     expect read_file("job/register/register.json") is none
+  })
+}
+
+// The rows of the watcher's pending list, once it has had time to notice a change.
+fn marked_rows() -> Text {
+  wait(1s)
+  rows(read_file("job/register/pending.txt") else panic("the watcher writes the list"))
+}
+
+test "the watcher marks and logs sheets as they're saved, put back, issued and deleted"
+    with scenarios {
+  with_office(() => {
+    _ = issue_rows()
+    watcher = start_command("watch job")
+    expect marked_rows() == ""
+    write_file("job/a.dwg", "PLAN")
+    write_file("job/a.bak", "plan")
+    expect marked_rows() == "a.dwg A B revised"
+    write_file("job/a.dwg", "plan")
+    expect marked_rows() == ""
+    write_file("job/b.dwg", "section, with a stair")
+    expect marked_rows() == "b.dwg A B revised"
+    write_file("job/b.dwg", "section, with two stairs")
+    expect marked_rows() == "b.dwg A B revised"
+    expect issue_rows() == "a.dwg A A unchanged; b.dwg A B revised"
+    expect marked_rows() == ""
+    remove_file("job/a.dwg")
+    expect marked_rows() == "a.dwg A - deleted"
+
+    watcher.signal(:term)
+    expect watcher.wait_for_exit(1s) == 0
+    expect watcher.stderr() == """
+      info: sheet pending sheet="a.dwg" old="A" new="B" change="revised"
+      info: sheet no longer pending sheet="a.dwg"
+      info: sheet pending sheet="b.dwg" old="A" new="B" change="revised"
+      info: set issued set=2 sheets=2 new_revisions=1
+      info: sheet pending sheet="a.dwg" old="A" new="-" change="deleted"
+      info: sheet left pending sheet="a.dwg" old="A" new="-" change="deleted"
+
+      """
+  })
+}
+
+test "the watcher finds what was saved before it started, and a second one is refused"
+    with scenarios {
+  with_office(() => {
+    _ = issue_rows()
+    write_file("job/a.dwg", "plan, with a door")
+    _ = start_command("watch job")
+    expect marked_rows() == "a.dwg A B revised"
+    second = run_command("watch job")
+    expect second.exit_code == 1 and second.stderr.contains("already being watched")
+  })
+}
+
+test "a sheet that's saved without a pause doesn't keep others from being marked" with scenarios {
+  with_office(() => {
+    _ = issue_rows()
+    watcher = start_command("watch job")
+    wait(1s)
+    remove_file("job/b.dwg")
+    for size in 1..30 {
+      write_file("job/a.dwg", "x".repeat(size))
+      wait(100ms)
+    }
+
+    expect watcher.stderr().contains(`sheet pending sheet="b.dwg"`)
+  })
+}
+
+test "the watcher outlasts a full disk" with scenarios {
+  with_office(() => {
+    _ = issue_rows()
+    watcher = start_command("watch job")
+    expect marked_rows() == ""
+    remove_file("job/a.dwg")
+    set_disk_fault(:full)
+    expect marked_rows() == "" and watcher.stderr().contains("can't update the pending list")
+    set_disk_fault(:ok)
+    wait(30s)
+    expect marked_rows() == "a.dwg A - deleted"
   })
 }

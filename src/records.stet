@@ -6,7 +6,8 @@ import ./register { Register }
 import ./reports
 
 pub const folder_name = "register"
-pub const register_name = "register.json"
+const register_name = "register.json"
+pub const register_path: Text = "{folder_name}/{register_name}"
 const table_name = "revisions.csv"
 
 // What the register file holds. It has all that the set's table and transmittal are made from.
@@ -17,10 +18,9 @@ pub fn open(top: Path) -> io.Folder { io.Folder.open_or_create("{top}/register")
 
 // Returns none if no set has been issued.
 pub fn latest_set(sheets: io.Folder) -> IssueSet? {
-  path = "{folder_name}/{register_name}"
-  saved = sheets.read(path) catch io.Error { reason: :missing, .. } { return none }
+  saved = sheets.read(register_path) catch io.Error { reason: :missing, .. } { return none }
   json.decode_saved<IssueSet>(saved) catch e {
-    fail error.other("{sheets.name_of(path)} is damaged: {e}")
+    fail error.other("{sheets.name_of(register_path)} is damaged: {e}")
   }
 }
 
@@ -46,4 +46,16 @@ fn save_register(folder: io.Folder, set: IssueSet) {
   }
 
   folder.save(register_name, json.pretty(json.encode(set)) + "\n")
+}
+
+// The system releases the lock however the process ends, so it's never left stale.
+pub fn lock_for_watching(top: Path) -> io.Lock {
+  _ = open(top)
+  io.lock("{top}/register/watch.lock", 0s) catch io.Error { reason: :busy, .. } {
+    fail error.other("{top.display()} is already being watched")
+  }
+}
+
+pub fn save_pending_list(top: Path, list: Str) {
+  open(top).save("pending.txt", list, durable: false)
 }

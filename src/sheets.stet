@@ -45,6 +45,9 @@ pub fn Scanner.scan(edit self, folder: io.Folder) -> Contents {
   contents
 }
 
+// Has the next scan read this file, even if it looks the same.
+pub fn Scanner.forget(edit self, name: Str) { _ = @readings.swap_remove(name) }
+
 fn Scanner.known_digest(self, entry: io.Entry) -> Digest? {
   reading = try @readings.get(entry.name)
   if reading.stat == entry.stat { reading.digest } else { none }

@@ -1,0 +1,137 @@
+// The watch command. It only marks sheets: an issue reads them all again, so it's right even if
+// nothing was watching.
+import error
+import file_watch
+import io
+import logging
+import system
+import tasks
+import unix
+import ./issuing
+import ./records
+import ./register { Register, Sheet }
+import ./reports
+import ./sheets { Scanner }
+
+// One save makes many events, so they're gathered until a pause, or for at most `max_gathering`.
+const pause = 200ms
+const max_gathering = 2s
+
+// Linux doesn't report what other machines write to a network share, so look this often anyway.
+const rescan_interval = 30s
+
+type Watcher {
+  top: Path,
+  scanner: Scanner = Scanner.new(),
+  set_number: Int? = none,  // the latest set, at the last look
+  pending: Map<Text, Mark> = Map(),
+  saved_list: Text? = none,
+}
+
+// What the log has said about a pending sheet.
+data Mark { change: Text, old_letters: Text, new_letters: Text }
+
+// Keeps the pending list up to date until the task is canceled.
+pub fn watch(top: Path) {
+  _ = io.Folder.open_to_read(top)  // A mistyped folder mustn't be created.
+  _lock = records.lock_for_watching(top)
+
+  // The watch begins before the first look, so that no save can come unseen between the two.
+  var tree = file_watch.watch_tree_filtered(top, [], is_skipped)
+  var watcher = Watcher { top }
+  watcher.refresh()
+  loop {
+    changes = gather_changes(edit tree)
+    if tasks.is_canceled() { break }
+    for change in changes { watcher.note(change) }
+
+    // A full disk, say, needn't end the watch, since the next look tries again.
+    watcher.refresh() catch e {
+      if not tasks.is_canceled() {
+        logging.error("can't update the pending list", [("reason", "{e}")])
+      }
+    }
+  }
+
+  for name, mark in watcher.pending { mark.log("sheet left pending", name) }
+}
+
+// Only the sheets and the register file matter. The watcher's own saves mustn't wake it.
+fn is_skipped(path: [u8], is_folder: Bool) -> Bool {
+  name = system.decode_file_name(path)
+  if is_folder { return name != records.folder_name }
+  if name.contains("/") { name != records.register_path } else { not sheets.is_sheet_name(name) }
+}
+
+fn gather_changes(edit tree: file_watch.TreeWatch) -> List<unix.Change> {
+  var changes =
+    tasks.limit_waits(rescan_interval, () => tree.next_skipping(is_skipped)) else return []
+  tasks.limit_waits(max_gathering, () => {
+    while tasks.limit_waits(pause, () => tree.next_skipping(is_skipped)) is some(more) {
+      changes.extend(more)
+    }
+  })
+
+  changes
+}
+
+fn Watcher.note(edit self, change: unix.Change) {
+  match change.kind {
+    :watch_ended => fail error.other("{@top.display()} was moved or removed")
+    :events_lost => @scanner = Scanner.new()
+    // A save can keep a file's size and time, so an event always has it read again.
+    :created | :removed | :written | :closed_after_write | :metadata_changed | :moved_away
+      | :moved_here | :unreadable => @scanner.forget(system.decode_file_name(change.name))
+  }
+}
+
+fn Watcher.refresh(edit self) {
+  folder = io.Folder.open_to_read(@top)
+  register = records.load_register(folder)
+  if @set_number is some(number) and number != register.set_number {
+    issuing.log_set(register)
+    @pending.clear()
+  }
+
+  @set_number = register.set_number
+  next = register.next_set(@scanner.scan(folder))
+  @mark_pending(next)
+  list = reports.pending(next)
+  if @saved_list != list {
+    records.save_pending_list(@top, list)
+    @saved_list = list
+  }
+}
+
+// Logs each sheet that has become pending, is pending for another reason, or no longer is.
+fn Watcher.mark_pending(edit self, next: Register) {
+  pending = Map.of(reports.pending_names(next), name => (name, Mark.of(next.sheets[name])))
+  for name, _ in @pending {
+    if not pending.has(name) {
+      logging.info("sheet no longer pending", [("sheet", "{name}")])
+    }
+  }
+
+  for name, mark in pending {
+    if @pending.get(name) != mark { mark.log("sheet pending", name) }
+  }
+
+  @pending = pending
+}
+
+fn Mark.of(sheet: Sheet) -> Mark {
+  Mark {
+    change: reports.describe(sheet),
+    old_letters: reports.old_letters(sheet),
+    new_letters: reports.new_letters(sheet),
+  }
+}
+
+fn Mark.log(self, message: LogLine, name: Str) {
+  logging.info(message, [
+    ("sheet", "{name}"),
+    ("old", "{@old_letters}"),
+    ("new", "{@new_letters}"),
+    ("change", "{@change}"),
+  ])
+}
