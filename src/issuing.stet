@@ -15,7 +15,11 @@ pub fn issue(top: Path) {
   _lock = store.lock()
   latest = records.latest_set(folder)
   was_unfinished = latest is some(set) and finish(store, set)
-  next = (latest?.register else Register {}).next_set(sheets.read_settled(folder))
+  register = latest?.register else Register {}
+
+  // The moves are read second, which gives the watcher time to save the last of them.
+  contents = sheets.read_settled(folder)
+  next = register.next_set(contents, records.load_moves(folder, register))
   if not next.has_changes() {
     if not was_unfinished { io.write_stdout(reports.pending(next)) }
     return

@@ -26,7 +26,8 @@ claim before reports.transmittal(register, _) {
 fn status(top: Path) {
   folder = io.Folder.open_to_read(top)
   var scanner = sheets.Scanner.new()
-  next = records.load_register(folder).next_set(scanner.scan(folder))
+  register = records.load_register(folder)
+  next = register.next_set(scanner.scan(folder), records.load_moves(folder, register))
   io.write_stdout(reports.pending(next))
 }
 

@@ -1,7 +1,8 @@
 // These tests run the real main on a simulated machine.
+import io
 import server/scenarios {
-  CommandResult, check_all_or_nothing, check_concurrent, read_file, remove_file, run_command,
-  set_disk_fault, start_command, wait, write_file,
+  CommandResult, check_all_or_nothing, check_concurrent, main_host, read_file, remove_file,
+  run_command, set_disk_fault, start_command, wait, write_file,
 }
 
 // Runs a test's commands in an office whose folder has two sheets.
@@ -248,5 +249,60 @@ test "the watcher outlasts a full disk" with scenarios {
     set_disk_fault(:ok)
     wait(30s)
     expect marked_rows() == "a.dwg A - deleted"
+  })
+}
+
+fn rename(from: Str, to: Str) {
+  main_host().run_function(() => io.rename("job/{from}", "job/{to}") catch e { panic("{e}") })
+}
+
+test "a sheet that's renamed and edited goes on from its letter, even if the watcher has stopped"
+    with scenarios {
+  with_office(() => {
+    _ = issue_rows()
+    watcher = start_command("watch job")
+    wait(1s)
+    rename("a.dwg", "c.dwg")
+    write_file("job/c.dwg", "plan, with a door")
+    wait(each(0s, 1s))
+    rename("c.dwg", "d.dwg")
+    expect marked_rows() == "d.dwg A B revised, renamed from a.dwg"
+    watcher.signal(:kill)
+    expect rows(run_command("status job").stdout) == "d.dwg A B revised, renamed from a.dwg"
+    expect issue_rows() == "b.dwg A A unchanged; d.dwg A B revised, renamed from a.dwg"
+  })
+}
+
+test "a save that swaps files is an edit, and doesn't lose track of a rename" with scenarios {
+  with_office(() => {
+    _ = issue_rows()
+    _ = start_command("watch job")
+    wait(1s)
+    rename("b.dwg", "c.dwg")
+    temporary = each("save.tmp", "sedX4k2")
+    for name in ["a", "c"] {
+      write_file("job/{temporary}", "a new {name}")
+      rename("{name}.dwg", "{name}.bak")
+      rename(temporary, "{name}.dwg")
+    }
+
+    // It's issued at once, before the watcher has had its pause.
+    expect issue_rows() == "a.dwg A B revised; c.dwg A B revised, renamed from b.dwg"
+  })
+}
+
+test "a move that was seen before the last set isn't used again" with scenarios {
+  with_office(() => {
+    _ = issue_rows()
+    _ = start_command("watch job")
+    wait(1s)
+    rename("a.dwg", "c.dwg")
+    wait(1s)
+    rename("c.dwg", "c.bak")
+    write_file("job/a.dwg", "plan, redrawn")
+    expect issue_rows() == "a.dwg A B revised; b.dwg A A unchanged"
+    remove_file("job/a.dwg")
+    write_file("job/c.dwg", "roof")
+    expect marked_rows() == "a.dwg B - deleted; c.dwg - A new"
   })
 }

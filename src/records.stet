@@ -3,11 +3,13 @@ import error
 import io
 import json { Json }
 import ./register { Register }
+import ./renames { Moves }
 import ./reports
 
 pub const folder_name = "register"
 const register_name = "register.json"
 pub const register_path: Text = "{folder_name}/{register_name}"
+const moves_name = "moves.json"
 const table_name = "revisions.csv"
 
 // What the register file holds. It has all that the set's table and transmittal are made from.
@@ -17,11 +19,11 @@ pub IssueSet is Json { is_saved = true }
 pub fn open(top: Path) -> io.Folder { io.Folder.open_or_create("{top}/register") }
 
 // Returns none if no set has been issued.
-pub fn latest_set(sheets: io.Folder) -> IssueSet? {
-  saved = sheets.read(register_path) catch io.Error { reason: :missing, .. } { return none }
-  json.decode_saved<IssueSet>(saved) catch e {
-    fail error.other("{sheets.name_of(register_path)} is damaged: {e}")
-  }
+pub fn latest_set(sheets: io.Folder) -> IssueSet? { load<IssueSet>(sheets, register_path) }
+
+fn load<T: Json + Owned>(sheets: io.Folder, path: Str) -> T? {
+  saved = sheets.read(path) catch io.Error { reason: :missing, .. } { return none }
+  json.decode_saved<T>(saved) catch e { fail error.other("{sheets.name_of(path)} is damaged: {e}") }
 }
 
 pub fn load_register(sheets: io.Folder) -> Register {
@@ -59,3 +61,13 @@ pub fn lock_for_watching(top: Path) -> io.Lock {
 pub fn save_pending_list(top: Path, list: Str) {
   open(top).save("pending.txt", list, durable: false)
 }
+
+// Returns the moves that have been seen since the register's latest set. Older ones are spent.
+pub fn load_moves(sheets: io.Folder, register: Register) -> Moves {
+  saved = load<Moves>(sheets, "{folder_name}/{moves_name}")
+  if saved is some(moves) and moves.after_set == register.set_number { return moves }
+  Moves { after_set: register.set_number }
+}
+
+// Only the watcher writes this file, so it needn't take turns with an issue.
+pub fn save_moves(top: Path, moves: Moves) { open(top).save(moves_name, json.encode(moves) + "\n") }

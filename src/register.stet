@@ -1,7 +1,7 @@
 // What has been issued so far, and what the next issue set would change. Nothing here uses a port.
 part register_rules
 
-import ./renames { Renames }
+import ./renames { Moves, Renames }
 import ./revision { Revision }
 
 // A hash of a sheet's contents.
@@ -50,7 +50,7 @@ pub fn Sheet.is_changed(self) -> Bool {
 pub fn Register.has_changes(self) -> Bool { @sheets.any((_, sheet) => sheet.is_changed()) }
 
 // Returns the register as it would be if these contents were issued now.
-pub fn Register.next_set(self, contents: Contents) -> Register {
+pub fn Register.next_set(self, contents: Contents, moves: Moves = Moves {}) -> Register {
   claim result.set_number == @set_number + 1
   claim every name: Text {
     result.sheets.has(name) == (@sheets.has(name) or contents.has(name))
@@ -68,7 +68,7 @@ pub fn Register.next_set(self, contents: Contents) -> Register {
     if sheet.event is :renamed_from(from) { result.sheets.get(from)?.event == :renamed_to(name) }
   }
 
-  pairs = renames.find(self, contents)
+  pairs = renames.find(self, contents, moves)
   var sheets = Map<Text, Sheet>()
   for name in @sheets.keys() + contents.keys().filter(name => not @sheets.has(name)) {
     invariant every done, sheet in sheets {

@@ -10,6 +10,7 @@ import unix
 import ./issuing
 import ./records
 import ./register { Register, Sheet }
+import ./renames { Moves }
 import ./reports
 import ./sheets { Scanner }
 
@@ -26,6 +27,8 @@ type Watcher {
   set_number: Int? = none,  // the latest set, at the last look
   pending: Map<Text, Mark> = Map(),
   saved_list: Text? = none,
+  departure: unix.Change? = none,  // the first half of the latest rename
+  unsaved_moves: List<(Text, Text)> = [],
 }
 
 // What the log has said about a pending sheet.
@@ -76,12 +79,17 @@ fn gather_changes(edit tree: file_watch.TreeWatch) -> List<unix.Change> {
 }
 
 fn Watcher.note(edit self, change: unix.Change) {
+  // A save can keep a file's size and time, so any event has the file read again.
+  name = system.decode_file_name(change.name)
+  @scanner.forget(name)
   match change.kind {
-    :watch_ended => fail error.other("{@top.display()} was moved or removed")
+    :moved_away => @departure = change
+    :moved_here => if @departure is some(from) and from.move_id == change.move_id {
+      @unsaved_moves.push((system.decode_file_name(from.name), name))
+    }
     :events_lost => @scanner = Scanner.new()
-    // A save can keep a file's size and time, so an event always has it read again.
-    :created | :removed | :written | :closed_after_write | :metadata_changed | :moved_away
-      | :moved_here | :unreadable => @scanner.forget(system.decode_file_name(change.name))
+    :watch_ended => fail error.other("{@top.display()} was moved or removed")
+    :created | :removed | :written | :closed_after_write | :metadata_changed | :unreadable => {}
   }
 }
 
@@ -94,13 +102,23 @@ fn Watcher.refresh(edit self) {
   }
 
   @set_number = register.set_number
-  next = register.next_set(@scanner.scan(folder))
+  moves = @record_moves(folder, register)
+  next = register.next_set(@scanner.scan(folder), moves)
   @mark_pending(next)
   list = reports.pending(next)
   if @saved_list != list {
     records.save_pending_list(@top, list)
     @saved_list = list
   }
+}
+
+fn Watcher.record_moves(edit self, folder: io.Folder, register: Register) -> Moves {
+  saved = records.load_moves(folder, register)
+  var moves = copy saved
+  for (from, to) in @unsaved_moves { moves.follow(register, from, to) }
+  if moves != saved { records.save_moves(@top, moves) }
+  @unsaved_moves.clear()
+  moves
 }
 
 // Logs each sheet that has become pending, is pending for another reason, or no longer is.
