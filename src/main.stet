@@ -27,7 +27,8 @@ fn status(top: Path) {
   folder = io.Folder.open_to_read(top)
   var scanner = sheets.Scanner.new()
   register = records.load_register(folder)
-  next = register.next_set(scanner.scan(folder), records.load_moves(folder, register))
+  contents = scanner.scan(folder).whole_contents()
+  next = register.next_set(contents, records.load_moves(folder, register))
   io.write_stdout(reports.pending(next))
 }
 

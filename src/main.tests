@@ -1,4 +1,5 @@
 // These tests run the real main on a simulated machine.
+import file_details
 import io
 import server/scenarios {
   CommandResult, check_all_or_nothing, check_concurrent, main_host, read_file, remove_file,
@@ -304,5 +305,25 @@ test "a move that was seen before the last set isn't used again" with scenarios 
     remove_file("job/a.dwg")
     write_file("job/c.dwg", "roof")
     expect marked_rows() == "a.dwg B - deleted; c.dwg - A new"
+  })
+}
+
+fn set_mode(name: Str, mode: Int) {
+  main_host().run_function(() => file_details.chmod("job/{name}", mode) catch e { panic("{e}") })
+}
+
+test "a sheet that can't be read is reported, and the others are still marked" with scenarios {
+  with_office(() => {
+    _ = issue_rows()
+    set_mode("a.dwg", 0)
+    watcher = start_command("watch job")
+    wait(1s)
+    write_file("job/b.dwg", "section, with a stair")
+    expect marked_rows()
+      == "b.dwg A B revised; ; These can't be read, so they may be pending too:; a.dwg"
+    expect watcher.stderr().count("can't read a sheet") == 1
+    expect run_command("status job").exit_code == 1
+    set_mode("a.dwg", 0x1a4)
+    expect marked_rows() == "b.dwg A B revised"
   })
 }

@@ -22,6 +22,13 @@ pub fn pending(next: Register) -> Text {
   "Pending for issue set {next.set_number}\n\n" + sheet_table(next, names)
 }
 
+// A note for the end of the pending list. It's empty if every sheet could be read.
+pub fn unreadable(names: [Text]) -> Text {
+  if names.is_empty() { return "" }
+  "\nThese can't be read, so they may be pending too:\n"
+    + unicode.format_table(names.map(name => List.filled(1, name)), [])
+}
+
 pub fn pending_names(next: Register) -> List<Text> {
   listed_names(next).filter(name => next.sheets[name].is_changed())
 }

@@ -32,17 +32,29 @@ type Reading { stat: io.Stat, digest: Digest }
 
 pub fn Scanner.new() -> Scanner { Scanner {} }
 
-pub fn Scanner.scan(edit self, folder: io.Folder) -> Contents {
-  var readings = Map<Text, Reading>(), contents = Contents()
+pub data Scan { contents: Contents = Map(), unreadable: Map<Text, io.Error> = Map() }
+
+pub fn Scanner.scan(edit self, folder: io.Folder) -> Scan {
+  var readings = Map<Text, Reading>(), scan = Scan {}
   for entry in list_sheets(folder) {
-    digest = @known_digest(entry)
-      else (digest_of(folder, entry.name) catch io.Error { reason: :missing, .. } { continue })
+    digest = @known_digest(entry) else (digest_of(folder, entry.name) catch e {
+      if e.reason is :canceled { fail e }
+      if e.reason is not :missing { scan.unreadable[entry.name] = e }
+      continue
+    })
+
     readings[entry.name] = Reading { stat: entry.stat, digest }
-    contents[entry.name] = digest
+    scan.contents[entry.name] = digest
   }
 
   @readings = readings
-  contents
+  scan
+}
+
+// Fails if a sheet couldn't be read, since it would otherwise look deleted.
+pub fn Scan.whole_contents(take self) -> Contents {
+  for _, failure in @unreadable { fail failure }
+  @contents
 }
 
 // Has the next scan read this file, even if it looks the same.
@@ -58,7 +70,7 @@ fn Scanner.known_digest(self, entry: io.Entry) -> Digest? {
 pub fn read_settled(folder: io.Folder) -> Contents {
   var scanner = Scanner.new(), tries = 0
   loop {
-    contents = scanner.scan(folder)
+    contents = scanner.scan(folder).whole_contents()
     if tasks.sleep(settling_time) is not :woke { fail folder.error("", :canceled) }
     name = scanner.unsettled_sheet(folder) else return contents
     tries += 1

@@ -9,7 +9,7 @@ import tasks
 import unix
 import ./issuing
 import ./records
-import ./register { Register, Sheet }
+import ./register { Contents, Register, Sheet }
 import ./renames { Moves }
 import ./reports
 import ./sheets { Scanner }
@@ -26,6 +26,7 @@ type Watcher {
   scanner: Scanner = Scanner.new(),
   set_number: Int? = none,  // the latest set, at the last look
   pending: Map<Text, Mark> = Map(),
+  unreadable: Set<Text> = Set(),
   saved_list: Text? = none,
   departure: unix.Change? = none,  // the first half of the latest rename
   unsaved_moves: List<(Text, Text)> = [],
@@ -103,13 +104,30 @@ fn Watcher.refresh(edit self) {
 
   @set_number = register.set_number
   moves = @record_moves(folder, register)
-  next = register.next_set(@scanner.scan(folder), moves)
+  next = register.next_set(@read_contents(folder, register), moves)
   @mark_pending(next)
-  list = reports.pending(next)
+  list = reports.pending(next) + reports.unreadable(@unreadable.keys())
   if @saved_list != list {
     records.save_pending_list(@top, list)
     @saved_list = list
   }
+}
+
+// A sheet that can't be read is reported as that, and doesn't keep the others from being marked.
+fn Watcher.read_contents(edit self, folder: io.Folder, register: Register) -> Contents {
+  var scan = @scanner.scan(folder)
+  for name, failure in scan.unreadable {
+    if not @unreadable.has(name) {
+      logging.warn("can't read a sheet", [("sheet", "{name}"), ("reason", "{failure.reason}")])
+    }
+
+    if register.sheets.get(name) is some(sheet) and sheet.is_in_set() {
+      scan.contents[name] = sheet.version.digest
+    }
+  }
+
+  @unreadable = Set.of(scan.unreadable.keys())
+  scan.contents
 }
 
 fn Watcher.record_moves(edit self, folder: io.Folder, register: Register) -> Moves {
