@@ -327,3 +327,12 @@ test "a sheet that can't be read is reported, and the others are still marked" w
     expect marked_rows() == "b.dwg A B revised"
   })
 }
+
+test "the watcher says so and stops if its folder is moved" with scenarios {
+  with_office(() => {
+    watcher = start_command("watch job")
+    wait(1s)
+    main_host().run_function(() => io.rename("job", "archive") catch e { panic("{e}") })
+    expect watcher.wait_for_exit(5s) == 1 and watcher.stderr().contains("was moved or removed")
+  })
+}

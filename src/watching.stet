@@ -68,15 +68,20 @@ fn is_skipped(path: [u8], is_folder: Bool) -> Bool {
 }
 
 fn gather_changes(edit tree: file_watch.TreeWatch) -> List<unix.Change> {
-  var changes =
-    tasks.limit_waits(rescan_interval, () => tree.next_skipping(is_skipped)) else return []
+  var changes = next_changes(edit tree, rescan_interval)
+  var latest = copy changes
   tasks.limit_waits(max_gathering, () => {
-    while tasks.limit_waits(pause, () => tree.next_skipping(is_skipped)) is some(more) {
-      changes.extend(more)
+    while not latest.is_empty() and not latest.any(change => change.kind is :watch_ended) {
+      latest = next_changes(edit tree, pause)
+      changes.extend(latest)
     }
   })
 
   changes
+}
+
+fn next_changes(edit tree: file_watch.TreeWatch, wait: Duration) -> List<unix.Change> {
+  tasks.limit_waits(wait, () => tree.next_skipping(is_skipped)) else []
 }
 
 fn Watcher.note(edit self, change: unix.Change) {
