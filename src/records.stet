@@ -50,10 +50,11 @@ fn save_register(folder: io.Folder, set: IssueSet) {
   folder.save(register_name, json.pretty(json.encode(set)) + "\n")
 }
 
-// The system releases the lock however the process ends, so it's never left stale.
+// The system releases the lock however the process ends, so it's never left stale. It's on a
+// folder, because a lock file would be private to the first user who ran the watcher.
 pub fn lock_for_watching(top: Path) -> io.Lock {
-  _ = open(top)
-  io.lock("{top}/register/watch.lock", 0s) catch io.Error { reason: :busy, .. } {
+  io.Folder.open_or_create("{top}/register/.watch-lock")
+      .lock(0s) catch io.Error { reason: :busy, .. } {
     fail error.other("{top.display()} is already being watched")
   }
 }
