@@ -1,0 +1,65 @@
+#!/bin/sh
+# Runs the built watcher, $PROGRAM, on real file events and signals, with a large job's sheets.
+set -eu
+
+# Waits up to a minute for a file to have a row, whatever the widths of its columns.
+await_row() {
+  for _ in $(seq 600); do
+    if [ -f "$1" ] && tr -s ' ' < "$1" | grep -qxF -- "$2"; then return; fi
+    sleep 0.1
+  done
+  echo "expected '$2' in $1, but got: $(head "$1")"
+  exit 1
+}
+
+expect_count() {
+  count=$(grep -c -- "$2" "$1")
+  [ "$count" = "$3" ] || { echo "expected $3 of '$2' in $1, but got $count"; exit 1; }
+}
+
+pending=job/register/pending.txt
+mkdir job
+for number in $(seq 20000); do echo "sheet $number" > "job/S-$number.dwg"; done
+head -c 200000000 /dev/zero > job/site.dwg
+"$PROGRAM" issue job > out
+expect_count out ' new$' 20001
+
+"$PROGRAM" watch job 2> log &
+watcher=$!
+trap 'kill "$watcher" 2> /dev/null || true' EXIT
+await_row $pending 'Nothing is pending for issue set 2.'
+
+sed -i 's/sheet/SHEET/' job/S-1.dwg
+mv job/S-2.dwg job/T-2.dwg
+echo 'and a door' >> job/T-2.dwg
+rm job/S-3.dwg
+await_row $pending 'S-1.dwg A B revised'
+await_row $pending 'T-2.dwg A B revised, renamed from S-2.dwg'
+await_row $pending 'S-3.dwg A - deleted'
+
+# An edit that keeps the size and the time is still noticed.
+touch -r job/S-4.dwg stamp
+echo 'SHEET 4' > job/S-4.dwg
+touch -r stamp job/S-4.dwg
+await_row $pending 'S-4.dwg A B revised'
+
+# Two controllers declare a set at once, and only one is issued.
+"$PROGRAM" issue job > first &
+other=$!
+"$PROGRAM" issue job > second
+wait $other
+expect_count job/register/transmittal-002.txt revised 3
+[ ! -e job/register/transmittal-003.txt ]
+await_row $pending 'Nothing is pending for issue set 3.'
+
+# While the watcher is stopped, more changes are made than Linux queues by default.
+kill -STOP $watcher
+for sheet in job/S-*.dwg; do echo 'new title block' >> "$sheet"; done
+kill -CONT $watcher
+await_row $pending 'S-9999.dwg A B revised'
+expect_count $pending revised 19998
+
+kill -TERM $watcher
+wait $watcher
+expect_count log 'set issued' 1
+expect_count log 'sheet left pending' 19998
