@@ -336,3 +336,13 @@ test "the watcher says so and stops if its folder is moved" with scenarios {
     expect watcher.wait_for_exit(5s) == 1 and watcher.stderr().contains("was moved or removed")
   })
 }
+
+test "a watcher that's stopped during its first look ends cleanly" with scenarios {
+  with_office(() => {
+    set_disk_fault(:slow(1s))
+    watcher = start_command("watch job")
+    wait(each(500ms, 1500ms, 2500ms, 3500ms))
+    watcher.signal(:term)
+    expect watcher.wait_for_exit(5s) == 0
+  })
+}

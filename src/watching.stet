@@ -43,7 +43,10 @@ pub fn watch(top: Path) {
   // The watch begins before the first look, so that no save can come unseen between the two.
   var tree = file_watch.watch_tree_filtered(top, [], is_skipped)
   var watcher = Watcher { top }
-  watcher.refresh()
+  watcher.refresh() catch e {
+    if not tasks.is_canceled() { fail e }
+  }
+
   loop {
     changes = gather_changes(edit tree)
     if tasks.is_canceled() { break }
