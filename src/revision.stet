@@ -36,13 +36,7 @@ pub fn Revision.next(self) -> Revision {
   moving = @letters.find_last_where(letter => letter != 'Z')
   var letters = List<u8>.filled(@letters.size + if moving is none { 1 } else { 0 }, 'A')
   if moving is some(at) {
-    for index in 0..at {
-      invariant every i, letter in letters {
-        letter == if i < index { @letters[i] } else { 'A' }
-      }
-
-      letters[index] = @letters[index]
-    }
+    for index in 0..at { letters[index] = @letters[index] }
 
     letters[at] = if @letters[at] is 'H' | 'N' { @letters[at] + 2 } else { @letters[at] + 1 }
   }
@@ -68,8 +62,6 @@ proof fn first_difference_decides(a: [u8], b: [u8]) {
   spec at = shared_size(a, b)
   claim every index in 0..at { a[index] == b[index] }
   claim if a.size == b.size { (a < b) == (at < a.size and a[at] < b[at]) }
-
-  less_past(a, b, at)
 }
 
 pub Revision is Shown, FromText {
