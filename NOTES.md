@@ -20,3 +20,27 @@
 4. A sheet that's renamed or deleted is reported, and never silently dropped.
 5. A builder never gets two different drawings under the same name and letter.
 6. The register file is fully written before the transmittal is produced.
+
+## Other rules that a user would notice
+- A sheet is a regular file directly in the folder. Subfolders and links aren't sheets, so moving a
+  sheet into a subfolder counts as deleting it.
+- Names that start with `.` or `~` aren't sheets. Nor, in any case, are Thumbs.db, desktop.ini,
+  plot.log, or names that end in `~`, .bak, .tmp, .swp, .lck, .dwl, .dwl2, .sv$ or .ac$.
+- Only the bytes count. A sheet that's saved unchanged, or put back as it was issued, isn't pending.
+- A deleted sheet is reported in one set. If its name comes back, it's "restored", and goes on from
+  its last letter.
+- A copy of a sheet is a new sheet, as long as the original's name is still there.
+- If nothing is pending, `issue` says so, makes no set and exits with 0. A rename or a deletion
+  alone is enough for a set.
+- `issue` waits until the folder has been still for half a second and no sheet is open for writing,
+  and gives up after ten tries. Linux only tells of open files that are on a local disk and belong
+  to the same user, unless that's root.
+- A sheet that can't be read stops `issue` and `status`. The watcher reports it and carries on.
+- If the latest set has no transmittal, as after a crash, `issue` first writes and prints that one.
+- A transmittal is never overwritten. If the next one already exists, the register must be lost or
+  old, and `issue` refuses.
+- Times on a transmittal are in UTC.
+- One watcher runs for each folder. It also looks every 30 seconds, for network shares that send no
+  events. It exits with 0 at SIGINT, SIGTERM or SIGHUP, after logging each sheet left pending, and
+  with 1 if the folder is moved or removed.
+- pending.txt is only kept up to date while the watcher runs. Its first line says which set it's for.
