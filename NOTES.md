@@ -29,6 +29,10 @@
 - Only the bytes count. A sheet that's saved unchanged, or put back as it was issued, isn't pending.
 - A deleted sheet is reported in one set. If its name comes back, it's "restored", and goes on from
   its last letter.
+- Some programs save by deleting a file and writing it again, so a name that's deleted and filled
+  again between two sets is still the same sheet, whatever the new file holds. That goes for a name
+  that the watcher saw it take, too: rename A-103.dwg to A-203.dwg, delete that and save another
+  drawing as A-203.dwg, and it's issued as "revised, renamed from A-103.dwg".
 - A copy of a sheet is a new sheet, as long as the original's name is still there.
 - If nothing is pending, `issue` says so, makes no set and exits with 0. A rename or a deletion
   alone is enough for a set.

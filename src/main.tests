@@ -32,6 +32,31 @@ test "before the first set, every sheet is pending, and other files are ignored"
   })
 }
 
+test "none of the names that NOTES.md lists is a sheet, in either case" with scenarios {
+  with_office(() => {
+    _ = issue_rows()
+    _ = start_command("watch job")
+    wait(1s)
+    names = ".a.dwg ~a.dwg Thumbs.db desktop.ini plot.log a.dwg~ "
+      + "a.bak a.tmp a.swp a.lck a.dwl a.dwl2 a.sv$ a.ac$"
+    for name in names.words() {
+      for spelling in [name.lower_ascii(), name.upper_ascii()] { write_file("job/{spelling}", "x") }
+    }
+
+    expect marked_rows() == ""
+    expect run_command("issue job").stdout == "Nothing is pending for issue set 2.\n"
+  })
+}
+
+test "a name that's only like an ignored one is a sheet" with scenarios {
+  with_office(() => {
+    _ = issue_rows()
+    name = each("a~1.dwg", "a.tmp.dwg", "a.dwl3", "bak", "site-plot.log", "plot.log.pdf", "a.ini")
+    write_file("job/{name}", "x")
+    expect rows(run_command("status job").stdout) == "{name} - A new"
+  })
+}
+
 test "a wrong folder or command is refused" with scenarios {
   with_office(() => {
     expect run_command("status jbo")
@@ -198,7 +223,7 @@ test "the watcher marks and logs sheets as they're saved, put back, issued and d
     remove_file("job/a.dwg")
     expect marked_rows() == "a.dwg A - deleted"
 
-    watcher.signal(:term)
+    watcher.signal(each(:int, :term, :hup))
     expect watcher.wait_for_exit(1s) == 0
     expect watcher.stderr() == """
       info: sheet pending sheet="a.dwg" old="A" new="B" change="revised"
@@ -289,6 +314,19 @@ test "a save that swaps files is an edit, and doesn't lose track of a rename" wi
 
     // It's issued at once, before the watcher has had its pause.
     expect issue_rows() == "a.dwg A B revised; c.dwg A B revised, renamed from b.dwg"
+  })
+}
+
+test "a renamed sheet that's deleted and written again is still that sheet" with scenarios {
+  with_office(() => {
+    _ = issue_rows()
+    _ = start_command("watch job")
+    wait(1s)
+    rename("a.dwg", "c.dwg")
+    remove_file("job/c.dwg")
+    if each(false, true) { expect marked_rows() == "a.dwg A - deleted" }
+    write_file("job/c.dwg", "roof")
+    expect issue_rows() == "b.dwg A A unchanged; c.dwg A B revised, renamed from a.dwg"
   })
 }
 
