@@ -47,7 +47,11 @@ pub fn Sheet.is_changed(self) -> Bool {
   }
 }
 
-pub fn Register.has_changes(self) -> Bool { @sheets.any((_, sheet) => sheet.is_changed()) }
+pub fn Register.has_changes(self) -> Bool {
+  claim result == any _, sheet in @sheets { sheet.is_changed() }
+
+  @sheets.any((_, sheet) => sheet.is_changed())
+}
 
 // Returns the register as it would be if these contents were issued now.
 pub fn Register.next_set(self, contents: Contents, moves: Moves = Moves {}) -> Register {
@@ -58,6 +62,11 @@ pub fn Register.next_set(self, contents: Contents, moves: Moves = Moves {}) -> R
 
   claim every name, sheet in result.sheets { sheet.is_in_set() == contents.has(name) }
   claim every name, sheet in result.sheets { follows_rules(self, contents, name, sheet) }
+
+  // A sheet is pending exactly if it was edited, or its name has come or gone, and there's a set to
+  // issue exactly if one is.
+  claim every name, sheet in result.sheets { sheet.is_changed() == differs(self, contents, name) }
+  claim result.has_changes() == any name: Text { differs(self, contents, name) }
 
   // A sheet that's said to be renamed is in the set under its new name, and the other way around.
   claim every name, sheet in result.sheets {

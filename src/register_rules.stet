@@ -53,3 +53,12 @@ spec fn shows_pair(pairs: Renames, name: Str, sheet: Sheet) -> Bool {
     else => not pairs.new_names.has(name) and not pairs.old_names.has(name)
   }
 }
+
+// Whether the folder has something else under this name than the register's latest set had.
+pub spec fn differs(register: Register, contents: Contents, name: Str) -> Bool {
+  if register.sheets.get(name) is some(sheet) and sheet.is_in_set() {
+    contents.get(name) != sheet.version.digest
+  } else {
+    contents.has(name)
+  }
+}
