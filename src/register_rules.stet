@@ -62,3 +62,24 @@ pub spec fn differs(register: Register, contents: Contents, name: Str) -> Bool {
     contents.has(name)
   }
 }
+
+// A builder who holds `print` under this name is safe from the register: it has that very drawing,
+// or a later letter.
+pub spec fn honors(register: Register, name: Str, print: Version) -> Bool {
+  register.sheets.get(name) is some(sheet) and reuses_no_letter(sheet.version, print)
+}
+
+// A set honors its own prints, and all that the set before it did. So however many sets follow, no
+// name and letter ever stand for a second drawing.
+pub proof fn prints_stay_valid(
+  register: Register,
+  contents: Contents,
+  moves: Moves,
+  name: Str,
+  print: Version,
+) {
+  claim if register.sheets.get(name)?.version == print { honors(register, name, print) }
+  claim if register.next_set(contents, moves) returns next {
+    if honors(register, name, print) { honors(next, name, print) }
+  }
+}

@@ -64,12 +64,32 @@ proof fn first_difference_decides(a: [u8], b: [u8]) {
   claim if a.size == b.size { (a < b) == (at < a.size and a[at] < b[at]) }
 }
 
+// The order has no cycles, so a sheet never comes back to a letter that it has had.
+pub proof fn order_is_strict(a: Revision, b: Revision, c: Revision) {
+  claim not a.is_before(a)
+  claim if a.is_before(b) and b.is_before(c) { a.is_before(c) }
+}
+
+// The claims above rely on `is_allowed`, so this spells out the alphabet without it.
+pub proof fn alphabet_is_complete(letter: u8) {
+  claim is_allowed(letter) == "ABCDEFGHJKLMNPQRSTUVWXYZ".bytes.has(letter)
+}
+
 pub Revision is Shown, FromText {
   misfit = "must be capital letters other than I and O"
 
-  fn text(self) -> Text { @letters.utf8() else panic("the letters are ASCII") }
+  fn text(self) -> Text {
+    claim result.bytes == @letters
+
+    @letters.utf8() else panic("the letters are ASCII")
+  }
 
   fn read(text: Str) -> Revision? {
+    claim if result is some(revision) { revision.letters == text.bytes }
+    claim every revision: Revision {
+      if revision.letters == text.bytes { result is not none }
+    }
+
     if text.is_empty() or not text.bytes.all(letter => is_allowed(letter)) { return none }
     Revision { letters: text.bytes }
   }
