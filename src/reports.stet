@@ -1,25 +1,58 @@
 // The documents that people read: the transmittal, the revision table and the pending list.
+part report_rules
+
 import csv
 import time
 import unicode
-import ./register { Register, Sheet }
+import ./register { Contents, Register, Sheet }
+import ./renames { Moves }
 
 // Lists every sheet of the register's latest set, with its old and new letters.
 pub fn transmittal(register: Register, issued_at: Moment) -> Text {
+  claim any unicode.format_table(rows, _) returned laid_out {
+    rows == transmittal_rows(register) and result.ends_with(laid_out)
+  }
+
   time_of_day = time.TimeOfDay { ..time.time_of_day(issued_at), ms: 0 }
   heading = "Transmittal for issue set {register.set_number}\n"
     + "Issued {time.date(issued_at)} {time_of_day} UTC\n\n"
-  heading + sheet_table(register, listed_names(register))
+  heading + unicode.format_table(transmittal_rows(register), [])
+}
+
+fn transmittal_rows(register: Register) -> List<List<Text>> {
+  // Each sheet of the set has a row, and so does each that was deleted.
+  claim every name, sheet in register.sheets {
+    if sheet.is_in_set() or sheet.event is :deleted {
+      any row in result { shows(row, name, sheet) }
+    }
+  }
+
+  // Below the heading there are no other rows, and no name has two.
+  claim every at in 1..result.size {
+    any name, sheet in register.sheets {
+      (sheet.is_in_set() or sheet.event is :deleted) and shows(result[at], name, sheet)
+    }
+  }
+
+  claim every a in 1..result.size {
+    every b in 1..a { result[a].first() != result[b].first() }
+  }
+
+  sheet_rows(register, listed_names(register))
 }
 
 // Lists what would change if the set `next` were issued.
 pub fn pending(next: Register) -> Text {
+  claim pending_names(next).is_empty() or any unicode.format_table(rows, _) returned laid_out {
+    rows == sheet_rows(next, pending_names(next)) and result.ends_with(laid_out)
+  }
+
   names = pending_names(next)
   if names.is_empty() {
     return "Nothing is pending for issue set {next.set_number}.\n"
   }
 
-  "Pending for issue set {next.set_number}\n\n" + sheet_table(next, names)
+  "Pending for issue set {next.set_number}\n\n" + unicode.format_table(sheet_rows(next, names), [])
 }
 
 // A note for the end of the pending list. It's empty if every sheet could be read.
@@ -30,6 +63,14 @@ pub fn unreadable(names: [Text]) -> Text {
 }
 
 pub fn pending_names(next: Register) -> List<Text> {
+  // These are all the changed sheets, with a renamed one under its new name alone.
+  claim every name: Text {
+    result.has(name)
+      == (next.sheets.get(name) is some(sheet)
+        and sheet.is_changed()
+        and sheet.event is not :renamed_to(_))
+  }
+
   listed_names(next).filter(name => next.sheets[name].is_changed())
 }
 
@@ -54,14 +95,20 @@ fn listed_names(register: Register) -> List<Text> {
     .sorted()
 }
 
-fn sheet_table(register: Register, names: [Text]) -> Text {
-  var rows: List<List<Text>> = [["Sheet", "Old", "New", "Change"]]
-  for name in names {
-    sheet = register.sheets[name]
-    rows.push([name, old_letters(sheet), new_letters(sheet), describe(sheet)])
-  }
+fn sheet_rows(register: Register, names: [Text]) -> List<List<Text>> {
+  proved require every name in names { register.sheets.has(name) }
+  claim result.size == names.size + 1
+  claim every at, name in names { shows(result[at + 1], name, register.sheets[name]) }
 
-  unicode.format_table(rows, [])
+  var rows: List<List<Text>> = [["Sheet", "Old", "New", "Change"]]
+  for name in names { rows.push(sheet_row(name, register.sheets[name])) }
+  rows
+}
+
+fn sheet_row(name: Str, sheet: Sheet) -> List<Text> {
+  claim shows(result, name, sheet)
+
+  [name, old_letters(sheet), new_letters(sheet), describe(sheet)]
 }
 
 pub fn old_letters(sheet: Sheet) -> Text { sheet.old_revision?.text() else "-" }
