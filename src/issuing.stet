@@ -8,6 +8,18 @@ import ./reports
 import ./sheets
 
 pub fn issue(top: Path) {
+  // It works out one set, from what it reads once it has the lock.
+  claim Register.next_set.calls.size <= 1
+  claim before records.latest_set(_) { io.Folder.lock(shared: false) returned _ }
+  claim before sheets.read_settled(_) { io.Folder.lock(shared: false) returned _ }
+
+  // It doesn't succeed without issuing the changes that it found.
+  claim if succeeds {
+    last Register.next_set returned next
+      and (not next.has_changes()
+        or (last records.publish(_, set) returned _ and identical(set.register, next)))
+  }
+
   folder = io.Folder.open_to_read(top)
   store = records.open(top)
 

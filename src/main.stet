@@ -5,7 +5,8 @@ import cli
 import io
 import sockets
 import ./issuing
-import ./records
+import ./records { IssueSet }
+import ./register { Register }
 import ./reports
 import ./sheets
 import ./watching
@@ -18,12 +19,70 @@ type Command =
 
 Command is cli.Cli
 
+// The register is only ever saved as it was just loaded, or as the set that follows that one.
+claim before records.save_register(_, set) inside issuing.issue {
+  last records.latest_set returned latest
+    and ((latest is some(loaded) and identical(set, loaded) and Register.next_set never called)
+      or is_next_set(set.register, latest))
+}
+
+// It's what `next_set` made of the loaded register, the sheets that were read and the saved moves.
+spec fn is_next_set(saved: Register, latest: IssueSet?) -> Bool {
+  last Register.next_set(before, contents, moves) returned next
+    and identical(saved, next)
+    and saved.has_changes()
+    and (if latest is some(loaded) {
+      identical(before, loaded.register)
+    } else {
+      before.set_number == 0 and before.sheets.is_empty()
+    })
+    and last sheets.read_settled returned settled
+    and identical(contents, settled)
+    and last records.load_moves returned seen
+    and identical(moves, seen)
+}
+
 // No transmittal is even composed until the register that it describes has been saved.
 claim before reports.transmittal(register, _) {
   last records.save_register(_, set) returned _ and identical(set.register, register)
 }
 
+// A transmittal's file gets the text that was just composed, under its own set's number.
+claim before io.Folder.save_new(_, name, data, _, _) {
+  last reports.transmittal(described, _) returned text
+    and data == text.bytes
+    and name == records.transmittal_name(described.set_number)
+}
+
+// There's no other way to write, rename or remove a file.
+claim never uses files except [
+  files.read,
+  io.Folder.open_or_create,
+  io.Folder.lock,
+  io.Folder.sync,
+  io.Folder.save,
+  io.Folder.save_new,
+]
+
+// Each of these claims the one file that it replaces, so a transmittal is never overwritten.
+claim never uses io.Folder.save except [
+  records.save_register,
+  records.save_table,
+  records.save_pending_list,
+  records.save_moves,
+]
+
 fn status(top: Path) {
+  // It lists what `next_set` makes of the register and the sheets that it read.
+  claim before reports.pending(listed) {
+    last Register.next_set(before, contents, _) returned next
+      and identical(listed, next)
+      and last records.load_register returned loaded
+      and identical(before, loaded)
+      and last sheets.Scan.whole_contents returned whole
+      and identical(contents, whole)
+  }
+
   folder = io.Folder.open_to_read(top)
   var scanner = sheets.Scanner.new()
   register = records.load_register(folder)

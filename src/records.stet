@@ -19,7 +19,20 @@ pub IssueSet is Json { is_saved = true }
 pub fn open(top: Path) -> io.Folder { io.Folder.open_or_create("{top}/register") }
 
 // Returns none if no set has been issued.
-pub fn latest_set(sheets: io.Folder) -> IssueSet? { load<IssueSet>(sheets, register_path) }
+pub fn latest_set(sheets: io.Folder) -> IssueSet? {
+  claim if succeeds and result is some(set) {
+    any io.Folder.read(_, path, _) returned saved {
+      path == register_path and json.means_as_saved(json.unmarked(saved), set)
+    }
+  }
+
+  // A register that can't be read isn't taken for an empty one.
+  claim if succeeds and result is none {
+    any io.Folder.read(_, path, _) failed e { path == register_path and e.reason is :missing }
+  }
+
+  load<IssueSet>(sheets, register_path)
+}
 
 fn load<T: Json + Owned>(sheets: io.Folder, path: Str) -> T? {
   saved = sheets.read(path) catch io.Error { reason: :missing, .. } { return none }
@@ -35,8 +48,10 @@ pub fn transmittal_name(set_number: Int) -> Text { "transmittal-{set_number.zero
 // Writes the set's files, and returns its transmittal. That comes last, so that nobody can be sent
 // letters that the register doesn't have.
 pub fn publish(folder: io.Folder, set: IssueSet) -> Text {
+  claim if succeeds { io.Folder.save_new(durable: true) returned _ }
+
   save_register(folder, set)
-  folder.save(table_name, reports.revision_table(set.register))
+  save_table(folder, set.register)
   transmittal = reports.transmittal(set.register, set.issued_at)
   folder.save_new(transmittal_name(set.register.set_number), transmittal)
   transmittal
@@ -47,7 +62,17 @@ fn save_register(folder: io.Folder, set: IssueSet) {
     io.Folder.save(path: register_name, durable: true) returned _
   }
 
+  claim before io.Folder.save(_, name, data, _, _) {
+    name == register_name and json.means_as_saved(data, set)
+  }
+
   folder.save(register_name, json.pretty(json.encode(set)) + "\n")
+}
+
+fn save_table(folder: io.Folder, register: Register) {
+  claim before io.Folder.save(_, name, _, _, _) { name == "revisions.csv" }
+
+  folder.save(table_name, reports.revision_table(register))
 }
 
 // The system releases the lock however the process ends, so it's never left stale. It's on a
@@ -60,6 +85,8 @@ pub fn lock_for_watching(top: Path) -> io.Lock {
 }
 
 pub fn save_pending_list(top: Path, list: Str) {
+  claim before io.Folder.save(_, name, _, _, _) { name == "pending.txt" }
+
   open(top).save("pending.txt", list, durable: false)
 }
 
@@ -71,4 +98,8 @@ pub fn load_moves(sheets: io.Folder, register: Register) -> Moves {
 }
 
 // Only the watcher writes this file, so it needn't take turns with an issue.
-pub fn save_moves(top: Path, moves: Moves) { open(top).save(moves_name, json.encode(moves) + "\n") }
+pub fn save_moves(top: Path, moves: Moves) {
+  claim before io.Folder.save(_, name, _, _, _) { name == "moves.json" }
+
+  open(top).save(moves_name, json.encode(moves) + "\n")
+}
