@@ -41,8 +41,9 @@
   to the same user, unless that's root.
 - A sheet that can't be read stops `issue` and `status`. The watcher reports it and carries on.
 - If the latest set has no transmittal, as after a crash, `issue` first writes and prints that one.
-- A transmittal is never overwritten. If the next one already exists, the register must be lost or
-  old, and `issue` refuses.
+- A transmittal is never overwritten. If FOLDER/register has one for any later set than the
+  register's, the register must be lost or old, and `issue` refuses and writes nothing. That's the
+  only way that it can tell, so leave the latest transmittal there.
 - Times on a transmittal are in UTC.
 - One watcher runs for each folder. It also looks every 30 seconds, for network shares that send no
   events. It exits with 0 at SIGINT, SIGTERM or SIGHUP, after logging each sheet left pending, and

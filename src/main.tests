@@ -116,7 +116,14 @@ test "a damaged register is refused, and left as it is" with scenarios {
   with_office(() => {
     _ = issue_rows()
     saved = read_file("job/register/register.json") else panic("a set was issued")
-    damaged = each("", "\{}", saved.first_bytes(90), saved.replace(`"A"`, `"I"`))
+    damaged = each(
+      "",
+      "\{}",
+      saved.first_bytes(90),
+      saved.replace(`"A"`, `"I"`),
+      saved.replace(`"set_number": 1,`, ""),
+      `{"issued_at": "2027-01-07T08:00:00Z", "register": {"set_number": 1}}`,
+    )
     write_file("job/register/register.json", damaged)
     result = run_command(each("issue job", "status job"))
     expect result.exit_code == 1 and result.stderr.contains("is damaged")
@@ -132,6 +139,37 @@ test "a lost register doesn't start the letters again" with scenarios {
     expect result.exit_code == 1 and result.stderr.contains("missing or out of date")
     expect read_file("job/register/register.json") is none
   })
+}
+
+test "a lost or old register is refused while any later transmittal is left" with scenarios {
+  with_office(() => {
+    _ = issue_rows()
+    backup = read_file("job/register/register.json") else panic("a set was issued")
+    for drawing in ["plan, with a door", "plan, with two doors"] {
+      write_file("job/a.dwg", drawing)
+      _ = issue_rows()
+    }
+
+    // The first two transmittals have been filed somewhere else.
+    for number in ["001", "002"] { remove_file("job/register/transmittal-{number}.txt") }
+    remove_file("job/register/register.json")
+    if each(false, true) { write_file("job/register/register.json", backup) }
+    write_file("job/a.dwg", each("plan", "another plan"))
+    before = register_files()
+    expect run_command("issue job") == CommandResult {
+      exit_code: 1,
+      stderr: "sheet-register: \"job/register/transmittal-003.txt\" already exists, "
+        + "so the register is missing or out of date\n",
+    }
+
+    expect register_files() == before
+  })
+}
+
+// Each file that the program keeps, with what it holds.
+fn register_files() -> Map<Text, Text?> {
+  names = main_host().run_function(() => io.list_names("job/register") catch e { panic("{e}") })
+  Map.of(names, name => (name, read_file("job/register/{name}")))
 }
 
 test "two commands at once act as if one ran after the other" with scenarios {

@@ -31,7 +31,16 @@ pub fn latest_set(sheets: io.Folder) -> IssueSet? {
     any io.Folder.read(_, path, _) failed e { path == register_path and e.reason is :missing }
   }
 
-  load<IssueSet>(sheets, register_path)
+  // Every set has a number and a sheet. If either field is left out, it reads as an empty
+  // register's.
+  set = try load<IssueSet>(sheets, register_path)
+  if set.register.set_number == 0 or set.register.sheets.is_empty() {
+    fail error.other(
+      "{sheets.name_of(register_path)} is damaged: it has no set number or no sheets"
+    )
+  }
+
+  set
 }
 
 fn load<T: Json + Owned>(sheets: io.Folder, path: Str) -> T? {
@@ -44,6 +53,19 @@ pub fn load_register(sheets: io.Folder) -> Register {
 }
 
 pub fn transmittal_name(set_number: Int) -> Text { "transmittal-{set_number.zero_pad(3)}.txt" }
+
+// Returns none if the name isn't a transmittal's.
+pub fn transmittal_number(name: Str) -> Int? {
+  rest = try name.strip_prefix("transmittal-")
+  digits = try rest.strip_suffix(".txt")
+  digits.parse_digits(10)
+}
+
+expect transmittal_number(transmittal_name(7)) == 7
+expect transmittal_number(transmittal_name(1000)) == 1000
+
+expect transmittal_number(each("transmittal-007.pdf", "transmittal-007 sent.txt", "007.txt"))
+  is none
 
 // Writes the set's files, and returns its transmittal. That comes last, so that nobody can be sent
 // letters that the register doesn't have.
