@@ -47,6 +47,10 @@ pub fn Sheet.is_changed(self) -> Bool {
   }
 }
 
+pub fn Register.is_in_set(self, name: Str) -> Bool {
+  @sheets.get(name) is some(sheet) and sheet.is_in_set()
+}
+
 pub fn Register.has_changes(self) -> Bool {
   claim result == any _, sheet in @sheets { sheet.is_changed() }
 
@@ -77,6 +81,23 @@ pub fn Register.next_set(self, contents: Contents, moves: Moves = Moves {}) -> R
     if sheet.event is :renamed_from(from) { result.sheets.get(from)?.event == :renamed_to(name) }
   }
 
+  // It was seen to move there, or has the same contents.
+  claim every name, sheet in result.sheets {
+    if sheet.event is :renamed_from(from) {
+      moves.was_seen(from, name) or renames.is_alike(self, contents, from, name)
+    }
+  }
+
+  // A sheet that could be followed in either way isn't called deleted, unless another got the file.
+  claim every from, sheet in result.sheets {
+    every to, arrival in result.sheets {
+      if sheet.event is :deleted and @may_rename(contents, from, to) {
+        not moves.was_seen(from, to)
+          and (arrival.event is :renamed_from(_) or not renames.is_alike(self, contents, from, to))
+      }
+    }
+  }
+
   pairs = renames.find(self, contents, moves)
   var sheets = Map<Text, Sheet>()
   for name in @sheets.keys() + contents.keys().filter(name => not @sheets.has(name)) {
@@ -103,6 +124,19 @@ fn Register.next_sheet(self, name: Str, contents: Contents, pairs: Renames) -> S
 
 // Whether the file at `new_name` may carry on the letters of the sheet that was at `old_name`.
 pub fn Register.may_rename(self, contents: Contents, old_name: Str, new_name: Str) -> Bool {
+  // When one name has left the set and another has joined it, only a reused letter stops a rename.
+  claim if @is_in_set(old_name) and not contents.has(old_name) and not @is_in_set(new_name) {
+    every carried: Sheet {
+      if contents.get(new_name) == carried.version.digest
+          and is_lettered_after(carried, @sheets.get(old_name)) {
+        result
+          == (if @sheets.get(new_name) is some(earlier) {
+            reuses_no_letter(carried.version, earlier.version)
+          })
+      }
+    }
+  }
+
   sheet = @sheets.get(old_name) else return false
   digest = contents.get(new_name) else return false
   if not sheet.is_in_set() or contents.has(old_name) { return false }

@@ -79,6 +79,11 @@ test "a rename onto an old name doesn't reuse that name's letters" {
   expect last_set(["a=1 b=3", "a=2 b=3", "b=3", "a=3"]) == "a B>C restored, b A>A deleted"
 }
 
+test "a sheet that can't take an old name doesn't hide the rename of one that's like it" {
+  expect last_set(["a=0 b=1 c=1", "a=0 b=2 c=2", "a=0 b=0", "c=0"])
+    == "a A>A deleted, b C>C renamed_to(c), c C>C renamed_from(b)"
+}
+
 // Few names and few contents, so that names come back and sheets are often alike.
 type Name = a | b | c | d
 type Drawing = plan | section | detail

@@ -1,4 +1,6 @@
 // Works out which of the sheets that have left their names are now under other names.
+part rename_rules
+
 import json { Json }
 import ./register { Contents, Digest, Register }
 
@@ -16,7 +18,7 @@ pub Moves is Json { is_saved = true }
 pub fn Moves.follow(edit self, register: Register, from: Str, to: Str) {
   if @issued_names.swap_remove(from) is some(issued_name) {
     @issued_names[to] = issued_name
-  } else if register.sheets.get(from) is some(sheet) and sheet.is_in_set() {
+  } else if register.is_in_set(from) {
     @issued_names[to] = from
   }
 }
@@ -34,31 +36,164 @@ pub type Renames {
 pub fn find(register: Register, contents: Contents, moves: Moves) -> Renames {
   claim every from, to in result.new_names { register.may_rename(contents, from, to) }
 
-  var renames = Renames {}
-  for name, old_name in moves.issued_names {
-    if register.may_rename(contents, old_name, name) { _ = renames.add(old_name, name) }
+  // No rename is made up.
+  claim every from, to in result.new_names {
+    moves.was_seen(from, to) or is_alike(register, contents, from, to)
   }
 
-  var missing = Map<Digest, Deque<Text>>()
-  for name, sheet in register.sheets {
-    if sheet.is_in_set() and not contents.has(name) and not renames.new_names.has(name) {
-      missing.get_or_insert(sheet.version.digest, Deque()).push_back(name)
+  // None is missed, and one that was seen comes before one that's only inferred.
+  claim every to, from in moves.issued_names {
+    if register.may_rename(contents, from, to) {
+      result.new_names.get(from) is some(chosen) and moves.was_seen(from, chosen)
     }
   }
 
-  for name, digest in contents {
-    edit alike = missing.get(digest) else continue
-    old_name = alike.first() else continue
-    if register.may_rename(contents, old_name, name) and renames.add(old_name, name) {
-      _ = alike.pop_front()
+  claim every from, _ in register.sheets {
+    every to, _ in contents {
+      if register.may_rename(contents, from, to) and is_alike(register, contents, from, to) {
+        result.new_names.has(from) or result.old_names.has(to)
+      }
     }
+  }
+
+  seen = find_seen(register, contents, moves)
+  var renames = copy seen, missing = missing_by_digest(register, contents, seen)
+  for name, _ in contents {
+    invariant every from, to in seen.new_names { renames.new_names.get(from) == to }
+    invariant every from, to in renames.new_names {
+      register.may_rename(contents, from, to)
+        and (moves.was_seen(from, to) or is_alike(register, contents, from, to))
+    }
+
+    invariant lists_missing(missing, register, contents, renames)
+    invariant every from, _ in register.sheets {
+      every to, _ in contents {
+        if not _rest.has(to)
+            and register.may_rename(contents, from, to)
+            and is_alike(register, contents, from, to) {
+          renames.new_names.has(from) or renames.old_names.has(to)
+        }
+      }
+    }
+
+    renames.pair_with_alike(edit missing, register, contents, name)
   }
 
   renames
 }
 
+fn find_seen(register: Register, contents: Contents, moves: Moves) -> Renames {
+  claim every from, to in result.new_names {
+    register.may_rename(contents, from, to) and moves.was_seen(from, to)
+  }
+
+  claim every to, from in moves.issued_names {
+    if register.may_rename(contents, from, to) { result.new_names.has(from) }
+  }
+
+  var renames = Renames {}
+  for name, old_name in moves.issued_names {
+    invariant every from, to in renames.new_names {
+      register.may_rename(contents, from, to) and moves.was_seen(from, to)
+    }
+
+    if register.may_rename(contents, old_name, name) { _ = renames.add(old_name, name) }
+  }
+
+  renames
+}
+
+// The sheets that have left their names and aren't in a pair yet, by the contents that they had.
+type Missing = Map<Digest, Deque<Text>>
+
+fn missing_by_digest(register: Register, contents: Contents, renames: Renames) -> Missing {
+  claim lists_missing(result, register, contents, renames)
+
+  var missing = Missing()
+  for name, sheet in register.sheets {
+    invariant is_grouped(missing, register)
+    invariant every done, was in register.sheets {
+      if not _rest.has(done) and is_unpaired(register, contents, renames, done) {
+        is_listed(missing, was.version.digest, done)
+      }
+    }
+
+    if sheet.is_in_set() and not contents.has(name) and not renames.new_names.has(name) {
+      missing.get_or_insert(sheet.version.digest, Deque()).push_back(name)
+    }
+  }
+
+  missing
+}
+
+// Pairs the file at `name` with the first missing sheet that had its contents and may take that
+// name.
+fn Renames.pair_with_alike(
+  edit self,
+  edit missing: Missing,
+  register: Register,
+  contents: Contents,
+  name: Str,
+) {
+  proved require contents.has(name) and lists_missing(missing, register, contents, self)
+  claim lists_missing(missing, register, contents, self)
+  claim every from, to in (old self).new_names { @new_names.get(from) == to }
+  claim every from, to in @new_names {
+    (old self).new_names.get(from) == to
+      or (register.may_rename(contents, from, to) and is_alike(register, contents, from, to))
+  }
+
+  claim every from, _ in register.sheets {
+    if register.may_rename(contents, from, name) and is_alike(register, contents, from, name) {
+      @new_names.has(from) or @old_names.has(name)
+    }
+  }
+
+  // No sheet could take such a name, and the search would be slow if many are alike.
+  if @old_names.has(name) or register.is_in_set(name) { return }
+  edit alike = missing.get(contents[name]) else return
+  at = @first_free(alike, register, contents, name) else return
+  _ = @add(alike.remove(at), name)
+}
+
+// Finds the first of these sheets that isn't in a pair, and may take the name.
+fn Renames.first_free(
+  self,
+  alike: Deque<Text>,
+  register: Register,
+  contents: Contents,
+  name: Str,
+) -> Int? {
+  claim if result is some(at) {
+    0 <= at < alike.size
+      and register.may_rename(contents, alike[at], name)
+      and not @new_names.has(alike[at])
+  } else {
+    every from: Text {
+      if alike.has(from) {
+        @new_names.has(from) or not register.may_rename(contents, from, name)
+      }
+    }
+  }
+
+  for at in 0..alike.size {
+    if register.may_rename(contents, alike[at], name) and not @new_names.has(alike[at]) {
+      return at
+    }
+  }
+
+  none
+}
+
 // Returns false if either name is already in a pair.
 fn Renames.add(edit self, old_name: Str, new_name: Str) -> Bool {
+  claim result == not ((old self).new_names.has(old_name) or (old self).old_names.has(new_name))
+  claim if not result { identical(self, old self) }
+  claim if result { @new_names.get(old_name) == new_name }
+  claim every other: Text {
+    other == old_name or @new_names.get(other) == (old self).new_names.get(other)
+  }
+
   if @new_names.has(old_name) or @old_names.has(new_name) { return false }
   @new_names[old_name] = new_name
   @old_names[new_name] = old_name
