@@ -33,6 +33,8 @@
   again between two sets is still the same sheet, whatever the new file holds. That goes for a name
   that the watcher saw it take, too: rename A-103.dwg to A-203.dwg, delete that and save another
   drawing as A-203.dwg, and it's issued as "revised, renamed from A-103.dwg".
+- If the watcher sees two files leave one sheet's name, one that still has the issued contents
+  carries on its letters. If both or neither has, either one may.
 - A copy of a sheet is a new sheet, as long as the original's name is still there.
 - If nothing is pending, `issue` says so, makes no set and exits with 0. A rename or a deletion
   alone is enough for a set.

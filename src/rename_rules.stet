@@ -8,6 +8,17 @@ pub spec fn is_alike(register: Register, contents: Contents, from: Str, to: Str)
   register.sheets.get(from) is some(sheet) and contents.get(to) == sheet.version.digest
 }
 
+spec fn fits(
+  register: Register,
+  contents: Contents,
+  from: Str,
+  to: Str,
+  allows_edits: Bool,
+) -> Bool {
+  register.may_rename(contents, from, to)
+    and (allows_edits or is_alike(register, contents, from, to))
+}
+
 // Each sheet that could still be paired is listed, and all are under the contents that they had.
 spec fn lists_missing(
   missing: Missing,

@@ -41,10 +41,15 @@ pub fn find(register: Register, contents: Contents, moves: Moves) -> Renames {
     moves.was_seen(from, to) or is_alike(register, contents, from, to)
   }
 
-  // None is missed, and one that was seen comes before one that's only inferred.
+  // None is missed. One that was seen comes before one that's only inferred, and an unedited file
+  // before an edited one.
   claim every to, from in moves.issued_names {
     if register.may_rename(contents, from, to) {
-      result.new_names.get(from) is some(chosen) and moves.was_seen(from, chosen)
+      result.new_names.get(from) is some(chosen)
+        and moves.was_seen(from, chosen)
+        and (if is_alike(register, contents, from, to) {
+          is_alike(register, contents, from, chosen)
+        })
     }
   }
 
@@ -88,19 +93,57 @@ fn find_seen(register: Register, contents: Contents, moves: Moves) -> Renames {
   }
 
   claim every to, from in moves.issued_names {
-    if register.may_rename(contents, from, to) { result.new_names.has(from) }
+    if register.may_rename(contents, from, to) {
+      result.new_names.get(from) is some(chosen)
+        and (if is_alike(register, contents, from, to) {
+          is_alike(register, contents, from, chosen)
+        })
+    }
   }
 
+  // If two files have left one name, one that's still as it was issued has the better right to it.
   var renames = Renames {}
+  renames.add_seen(register, contents, moves, allows_edits: false)
+  renames.add_seen(register, contents, moves, allows_edits: true)
+  renames
+}
+
+fn Renames.add_seen(
+  edit self,
+  register: Register,
+  contents: Contents,
+  moves: Moves,
+  allows_edits: Bool,
+) {
+  proved require every from, to in @new_names { moves.was_seen(from, to) }
+  claim every from, to in (old self).new_names { @new_names.get(from) == to }
+  claim every from, to in @new_names {
+    (old self).new_names.get(from) == to
+      or (moves.was_seen(from, to) and fits(register, contents, from, to, allows_edits))
+  }
+
+  claim every to, from in moves.issued_names {
+    if fits(register, contents, from, to, allows_edits) { @new_names.has(from) }
+  }
+
   for name, old_name in moves.issued_names {
-    invariant every from, to in renames.new_names {
-      register.may_rename(contents, from, to) and moves.was_seen(from, to)
+    invariant every from, to in (old self).new_names { @new_names.get(from) == to }
+    invariant every from, to in @new_names {
+      (old self).new_names.get(from) == to
+        or (moves.was_seen(from, to) and fits(register, contents, from, to, allows_edits))
     }
 
-    if register.may_rename(contents, old_name, name) { _ = renames.add(old_name, name) }
-  }
+    invariant every to, from in moves.issued_names {
+      if not _rest.has(to) and fits(register, contents, from, to, allows_edits) {
+        @new_names.has(from)
+      }
+    }
 
-  renames
+    if not register.may_rename(contents, old_name, name) { continue }
+    if allows_edits or contents[name] == register.sheets[old_name].version.digest {
+      _ = @add(old_name, name)
+    }
+  }
 }
 
 // The sheets that have left their names and aren't in a pair yet, by the contents that they had.

@@ -1,0 +1,128 @@
+// A plain model of a drafting office, and of the builders who read its transmittals. It's written
+// from SPEC.md and NOTES.md, and calls none of the program's code.
+
+// Few names and few drawings, so that names come back and sheets are often alike.
+pub type Name = a | b | c | d | e
+pub type Drawing = plan | section | detail
+pub type Step = save(Name, Drawing) | rename(Name, Name) | delete(Name) | issue
+
+// Forty steps can't take a sheet past the last of these letters.
+pub type Steps = List<Step> where it.size <= 40
+const alphabet = "ABCDEFGHJKLMNPQRSTUVWXYZ"
+
+// `issued_as` stays with a file through its renames and edits.
+data File { drawing: Drawing, issued_as: Text? = none }
+data Print { letters: Text, drawing: Drawing }
+data Row { name: Text, old_letters: Text, new_letters: Text, change: Text }
+
+pub type Office {
+  files: Map<Text, File> = Map(),
+  last_set: Map<Text, Drawing> = Map(),
+  prints: Map<Text, List<Print>> = Map(),  // all that has been sent out under each name
+  renamed_onto: Set<Text> = Set(),         // since the last set
+  contested: Set<Text> = Set(),            // names that another file has been renamed away from
+}
+
+pub fn Office.new() -> Office { Office {} }
+
+pub fn Office.contents(self) -> Map<Text, Text> {
+  Map.of_pairs(@files.map((name, file) => (name, "{file.drawing.name}")))
+}
+
+// Takes a drafter's step. Returns false if there's no file to take it on.
+pub fn Office.apply(edit self, step: Step) -> Bool {
+  match step {
+    :save(name, drawing) => @files.get_or_insert(name.name, File { drawing }).drawing = drawing
+    :delete(name) => return @files.swap_remove(name.name) is not none
+    :rename(from, to) => {
+      if from == to { return false }
+      file = @files.swap_remove(from.name) else return false
+      if file.issued_as != from.name { @contested.add(from.name) }
+      @renamed_onto.add(to.name)
+      @files[to.name] = file
+    }
+    :issue => {}
+  }
+
+  true
+}
+
+// Checks what `issue` printed, given that the watcher saw every rename, and files the new prints.
+pub fn Office.receive(edit self, printed: Str) {
+  drawings = Map.of_pairs(@files.map((name, file) => (name, file.drawing)))
+  expect printed.starts_with("Nothing is pending") == (drawings == @last_set)
+  if drawings == @last_set { return }
+
+  rows = rows_of(printed)
+  sent = rows.filter(row => row.change != "deleted")
+  expect sent.map(row => row.name) == @files.keys().sorted()
+  for row in sent { @check_letters(row) }
+  @check_departures(rows)
+  for name, file in @files { @check_rename(rows, name, file) }
+
+  for row in sent {
+    print = Print { letters: row.new_letters, drawing: drawings[row.name] }
+    edit held = @prints.get_or_insert(row.name, [])
+    expect held.all(earlier => earlier.letters < print.letters or earlier == print)
+    held.push(print)
+  }
+
+  @files = Map.of_pairs(drawings.map((name, drawing) => (name, File { drawing, issued_as: name })))
+  @last_set = drawings
+  @renamed_onto.clear()
+  @contested.clear()
+}
+
+fn rows_of(transmittal: Str) -> List<Row> {
+  (_, some(body)) = transmittal.cut_text("Change\n") else panic("a transmittal has a table")
+  body.lines().map(line => {
+    words = line.words().list()
+    Row {
+      name: words[0],
+      old_letters: words[1],
+      new_letters: words[2],
+      change: words[3..].join(" "),
+    }
+  })
+}
+
+fn Row.old_name(self) -> Str? { @change.cut_text("renamed from ").1 }
+
+fn Office.latest_print(self, name: Str) -> Print? { @prints.get(name)?.last() }
+
+fn Office.check_letters(self, row: Row) {
+  drawing = @files[row.name].drawing
+  was = @latest_print(row.old_name() else row.name) else {
+    expect (row.old_letters, row.new_letters, row.change) == ("-", "A", "new")
+    return
+  }
+
+  later = alphabet.cut_text(was.letters).1 else panic("the letter was checked when it was sent")
+  expect row.old_letters == was.letters
+  expect row.new_letters == if drawing == was.drawing { was.letters[..] } else { later[..1] }
+  expect row.change.starts_with("revised") == (drawing != was.drawing)
+  if row.old_name() is not none {
+    expect not @last_set.has(row.name)
+    expect drawing == was.drawing or @renamed_onto.has(row.name)
+  }
+}
+
+// Each name that has left is reported once, and no other is.
+fn Office.check_departures(self, rows: [Row]) {
+  reported = rows.filter_map(row => if row.change == "deleted" {
+    row.name
+  } else {
+    row.old_name().map(name => "{name}")
+  })
+
+  expect reported.sorted() == @last_set.keys().filter(name => not @files.has(name)).sorted()
+}
+
+// A sheet that has left its name for one that was never issued is followed there.
+fn Office.check_rename(self, rows: [Row], name: Str, file: File) {
+  from = file.issued_as else return
+  if @files.has(from) or @prints.has(name) { return }
+  row = rows.first_where(row => row.old_name() == from) else panic("{from} was renamed to {name}")
+  if not @contested.has(from) { expect row.name == name }
+  if file.drawing == @last_set[from] { expect row.new_letters == row.old_letters }
+}
