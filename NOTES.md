@@ -48,6 +48,6 @@
   only way that it can tell, so leave the latest transmittal there.
 - Times on a transmittal are in UTC.
 - One watcher runs for each folder. It also looks every 30 seconds, for network shares that send no
-  events. It exits with 0 at SIGINT, SIGTERM or SIGHUP, after logging each sheet left pending, and
-  with 1 if the folder is moved or removed.
+  events. At SIGINT, SIGTERM or SIGHUP it takes a last look, for up to two seconds, logs each sheet
+  left pending and exits with 0. It exits with 1 if the folder is moved or removed.
 - pending.txt is only kept up to date while the watcher runs. Its first line says which set it's for.

@@ -422,3 +422,20 @@ test "a watcher that's stopped during its first look ends cleanly" with scenario
     expect watcher.wait_for_exit(5s) == 0
   })
 }
+
+test "what's done just before the watcher is stopped is still marked and remembered"
+    with scenarios {
+  with_office(() => {
+    _ = issue_rows()
+    watcher = start_command("watch job")
+    wait(1s)
+    rename("a.dwg", "c.dwg")
+    write_file("job/c.dwg", "plan, with a door")
+    wait(each(0s, 100ms, 201ms))
+    watcher.signal(each(:int, :term, :hup))
+    expect watcher.wait_for_exit(1s) == 0
+    expect watcher.stderr().contains(`sheet left pending sheet="c.dwg" old="A" new="B"`)
+    expect marked_rows() == "c.dwg A B revised, renamed from a.dwg"
+    expect issue_rows() == "b.dwg A A unchanged; c.dwg A B revised, renamed from a.dwg"
+  })
+}

@@ -21,6 +21,9 @@ const max_gathering = 2s
 // Linux doesn't report what other machines write to a network share, so look this often anyway.
 const rescan_interval = 30s
 
+// This has to fit well inside the time that main allows after a signal.
+const max_last_look = 2s
+
 type Watcher {
   top: Path,
   scanner: Scanner = Scanner.new(),
@@ -47,19 +50,10 @@ pub fn watch(top: Path) {
     if not tasks.is_canceled() { fail e }
   }
 
-  loop {
-    changes = gather_changes(edit tree)
-    if tasks.is_canceled() { break }
-    for change in changes { watcher.note(change) }
+  while not tasks.is_canceled() { watcher.look_again(gather_changes(edit tree)) }
 
-    // A full disk, say, needn't end the watch, since the next look tries again.
-    watcher.refresh() catch e {
-      if not tasks.is_canceled() {
-        logging.error("can't update the pending list", [("reason", "{e}")])
-      }
-    }
-  }
-
+  // A rename that was made just before the signal would otherwise be forgotten.
+  tasks.uncanceled(max_last_look, () => watcher.look_again(next_changes(edit tree, pause)))
   for name, mark in watcher.pending { mark.log("sheet left pending", name) }
 }
 
@@ -85,6 +79,18 @@ fn gather_changes(edit tree: file_watch.TreeWatch) -> List<unix.Change> {
 
 fn next_changes(edit tree: file_watch.TreeWatch, wait: Duration) -> List<unix.Change> {
   tasks.limit_waits(wait, () => tree.next_skipping(is_skipped)) else []
+}
+
+fn Watcher.look_again(edit self, changes: [unix.Change]) {
+  for change in changes { @note(change) }
+  if tasks.is_canceled() { return }
+
+  // A full disk, say, needn't end the watch, since the next look tries again.
+  @refresh() catch e {
+    if not tasks.is_canceled() {
+      logging.error("can't update the pending list", [("reason", "{e}")])
+    }
+  }
 }
 
 fn Watcher.note(edit self, change: unix.Change) {

@@ -63,3 +63,18 @@ kill -TERM $watcher
 wait $watcher
 expect_count log 'set issued' 1
 expect_count log 'sheet left pending' 19998
+
+# A rename that's made just before the terminal closes is still remembered.
+mkdir small
+echo plan > small/a.dwg
+"$PROGRAM" issue small > out
+"$PROGRAM" watch small 2> log &
+watcher=$!
+await_row small/register/pending.txt 'Nothing is pending for issue set 2.'
+mv small/a.dwg small/c.dwg
+echo 'and a door' >> small/c.dwg
+kill -HUP $watcher
+wait $watcher
+expect_count log 'sheet left pending' 1
+"$PROGRAM" status small > out
+expect_count out 'revised, renamed from a.dwg' 1
