@@ -5,6 +5,7 @@ import server/scenarios {
   CommandResult, check_all_or_nothing, check_concurrent, main_host, read_file, remove_file,
   run_command, set_disk_fault, start_command, wait, write_file,
 }
+import ./office_model { Office, Step }
 
 // Runs a test's commands in an office whose folder has two sheets.
 fn with_office(scene: fn()) {
@@ -437,5 +438,57 @@ test "what's done just before the watcher is stopped is still marked and remembe
     expect watcher.stderr().contains(`sheet left pending sheet="c.dwg" old="A" new="B"`)
     expect marked_rows() == "c.dwg A B revised, renamed from a.dwg"
     expect issue_rows() == "b.dwg A A unchanged; c.dwg A B revised, renamed from a.dwg"
+  })
+}
+
+// The drafter may go straight on after a step, or give the watcher time to look.
+type TimedSteps = List<(Step, Bool)> where it.size <= 16
+
+test "over any history, the watcher, status and issue agree with the model" (steps: TimedSteps)
+    with scenarios {
+  with_office(() => {
+    _ = start_command("watch job")
+    wait(1s)
+    var office = Office.new()
+    for name in ["a.dwg", "b.dwg"] { remove_file("job/{name}") }
+    opening: List<(Step, Bool)> = [
+      (:save(:a, :plan), false),
+      (:save(:b, :section), false),
+      (:issue, false),
+    ]
+    for (step, pauses) in opening + steps + [(:issue, true)] {
+      if not office.apply(step) { continue }
+      match step {
+        :save(name, drawing) => write_file("job/{name.name}", drawing.name)
+        :rename(from, to) => rename(from.name, to.name)
+        :delete(name) => remove_file("job/{name.name}")
+        :issue => {
+          if pauses { wait(1s) }
+          listed = read_file("job/register/pending.txt") else panic("the watcher writes the list")
+          result = run_command("issue job")
+          expect result.exit_code == 0
+          office.receive(result.stdout)
+          if pauses { expect rows(listed) == changed_rows(result.stdout) }
+          expect revision_rows() == office.revision_rows()
+        }
+      }
+
+      if pauses {
+        expect marked_rows() == rows(run_command("status job").stdout)
+      }
+    }
+  })
+}
+
+fn changed_rows(transmittal: Str) -> Text {
+  rows(transmittal).split_text("; ").filter(row => not row.ends_with("unchanged")).join("; ")
+}
+
+// Each row of the revision table, less the set that gave the letter.
+fn revision_rows() -> List<Text> {
+  saved = read_file("job/register/revisions.csv") else panic("a set was issued")
+  saved.lines()[1..].map(line => {
+    cells = line.split(',').list()
+    "{cells[0]} {cells[1]} {cells[3]}"
   })
 }

@@ -73,6 +73,15 @@ pub fn Office.receive(edit self, printed: Str) {
   @contested.clear()
 }
 
+// Each name that has been issued, with its latest letter and whether it's still in use.
+pub fn Office.revision_rows(self) -> List<Text> {
+  @prints.keys().sorted().map(name => {
+    print = @latest_print(name) else panic("the name has been issued")
+    status = if @last_set.has(name) { "current" } else { "withdrawn" }
+    "{name} {print.letters} {status}"
+  })
+}
+
 fn rows_of(transmittal: Str) -> List<Row> {
   (_, some(body)) = transmittal.cut_text("Change\n") else panic("a transmittal has a table")
   body.lines().map(line => {
