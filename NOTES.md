@@ -42,6 +42,8 @@
   and gives up after ten tries. Linux only tells of open files that are on a local disk and belong
   to the same user, unless that's root.
 - A sheet that can't be read stops `issue` and `status`. The watcher reports it and carries on.
+- A damaged register.json or moves.json stops `issue` and `status`, and keeps the watcher from
+  starting. Removing moves.json only forgets the renames that the watcher has seen since the last set.
 - If the latest set has no transmittal, as after a crash, `issue` first writes and prints that one.
 - A transmittal is never overwritten. If FOLDER/register has one for any later set than the
   register's, the register must be lost or old, and `issue` refuses and writes nothing. That's the

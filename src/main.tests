@@ -113,6 +113,29 @@ test "renamed and deleted sheets are on the transmittal" with scenarios {
   })
 }
 
+test "an edit counts wherever it is in a large sheet" with scenarios {
+  with_office(() => {
+    var drawing = List<u8>.filled(600_000, 'x')
+    write_file("job/a.dwg", drawing)
+    _ = issue_rows()
+    drawing[each(0, 300_000, 599_999)] = 'y'
+    write_file("job/a.dwg", drawing)
+    expect issue_rows() == "a.dwg A B revised; b.dwg A A unchanged"
+  })
+}
+
+test "a sheet's letters go on past Z, through the saved register" with scenarios {
+  with_office(() => {
+    _ = issue_rows()
+    var previous = "A"
+    for letters in "B C D E F G H J K L M N P Q R S T U V W X Y Z AA AB".words() {
+      write_file("job/a.dwg", "plan {letters}")
+      expect issue_rows() == "a.dwg {previous} {letters} revised; b.dwg A A unchanged"
+      previous = letters
+    }
+  })
+}
+
 test "a damaged register is refused, and left as it is" with scenarios {
   with_office(() => {
     _ = issue_rows()
@@ -126,9 +149,21 @@ test "a damaged register is refused, and left as it is" with scenarios {
       `{"issued_at": "2027-01-07T08:00:00Z", "register": {"set_number": 1}}`,
     )
     write_file("job/register/register.json", damaged)
-    result = run_command(each("issue job", "status job"))
+    result = run_command(each("issue job", "status job", "watch job"))
     expect result.exit_code == 1 and result.stderr.contains("is damaged")
     expect read_file("job/register/register.json") == damaged
+  })
+}
+
+test "a damaged list of moves is refused until it's removed" with scenarios {
+  with_office(() => {
+    _ = issue_rows()
+    rename("a.dwg", "c.dwg")
+    write_file("job/register/moves.json", "\{")
+    result = run_command(each("issue job", "status job", "watch job"))
+    expect result.exit_code == 1 and result.stderr.contains(`moves.json" is damaged`)
+    remove_file("job/register/moves.json")
+    expect issue_rows() == "b.dwg A A unchanged; c.dwg A A renamed from a.dwg"
   })
 }
 
@@ -219,6 +254,19 @@ test "an issue waits for a save that's under way" with scenarios {
     expect process.wait_for_exit(1m) == 0
     expect rows(process.stdout()) == "a.dwg A B revised; b.dwg A A unchanged"
     expect run_command("status job").stdout == "Nothing is pending for issue set 3.\n"
+  })
+}
+
+test "a sheet that goes or arrives while an issue waits is in that set" with scenarios {
+  with_office(() => {
+    _ = issue_rows()
+    process = start_command("issue job")
+    wait(300ms)
+    remove_file("job/b.dwg")
+    wait(500ms)
+    write_file("job/c.dwg", "roof")
+    expect process.wait_for_exit(1m) == 0
+    expect rows(process.stdout()) == "a.dwg A A unchanged; b.dwg A - deleted; c.dwg - A new"
   })
 }
 
@@ -318,7 +366,8 @@ test "the watcher outlasts a full disk" with scenarios {
 }
 
 fn rename(from: Str, to: Str) {
-  main_host().run_function(() => io.rename("job/{from}", "job/{to}") catch e { panic("{e}") })
+  main_host()
+    .run_function(() => io.Folder.open_to_edit("job").rename(from, to) catch e { panic("{e}") })
 }
 
 test "a sheet that's renamed and edited goes on from its letter, even if the watcher has stopped"
@@ -366,6 +415,19 @@ test "a renamed sheet that's deleted and written again is still that sheet" with
     if each(false, true) { expect marked_rows() == "a.dwg A - deleted" }
     write_file("job/c.dwg", "roof")
     expect issue_rows() == "b.dwg A A unchanged; c.dwg A B revised, renamed from a.dwg"
+  })
+}
+
+test "a move into a subfolder and another out of it aren't one rename" with scenarios {
+  with_office(() => {
+    write_file("job/superseded/c.dwg", "roof")
+    _ = issue_rows()
+    _ = start_command("watch job")
+    wait(1s)
+    rename("a.dwg", "superseded/a.dwg")
+    rename("superseded/c.dwg", "c.dwg")
+    expect marked_rows() == "a.dwg A - deleted; c.dwg - A new"
+    expect issue_rows() == "a.dwg A - deleted; b.dwg A A unchanged; c.dwg - A new"
   })
 }
 
