@@ -55,6 +55,10 @@ fn check_is_current(store: io.Folder, register: Register) {
 
 // Completes a set whose run stopped after saving the register. Returns whether that was needed.
 fn finish(store: io.Folder, set: IssueSet) -> Bool {
+  claim if succeeds {
+    if result { records.publish returned _ } else { io.Folder.sync returned _ }
+  }
+
   if store.exists(records.transmittal_name(set.register.set_number)) {
     store.sync()  // That run may have stopped before the transmittal's name reached the disk.
     return false

@@ -60,8 +60,9 @@ test "a name that's only like an ignored one is a sheet" with scenarios {
 
 test "a wrong folder or command is refused" with scenarios {
   with_office(() => {
-    expect run_command("status jbo")
+    expect run_command(each("status jbo", "issue jbo", "watch jbo"))
       == CommandResult { exit_code: 1, stderr: "sheet-register: \"jbo\": no such file or folder\n" }
+    expect not main_host().run_function(() => io.exists("jbo") catch e { panic("{e}") })
     expect run_command("status").exit_code == 2
   })
 }
@@ -92,6 +93,20 @@ test "an issue set writes the table and the transmittal, and is logged" with sce
     expect read_file("job/register/transmittal-002.txt") == result.stdout
     expect read_file("job/register/revisions.csv")
       == "\u{feff}Sheet,Revision,Since set,Status\r\na.dwg,B,2,current\r\nb.dwg,A,1,current\r\n"
+  })
+}
+
+test "a set has the time of its issue, and its log counts only the sheets that are in it"
+    with scenarios {
+  with_office(() => {
+    _ = issue_rows()
+    remove_file("job/a.dwg")
+    wait(25h)
+    result = run_command("issue job")
+    expect result.stdout.starts_with(
+      "Transmittal for issue set 2\nIssued 2027-03-02 10:00:01 UTC\n"
+    )
+    expect result.stderr == "info: set issued set=2 sheets=1 new_revisions=0\n"
   })
 }
 
@@ -257,6 +272,34 @@ test "an issue waits for a save that's under way" with scenarios {
   })
 }
 
+test "an issue outwaits four seconds of saves, even if they keep the size" with scenarios {
+  with_office(() => {
+    process = start_command("issue job")
+    for count in 1000..1014 {
+      wait(300ms)
+      write_file("job/a.dwg", "{count}")
+    }
+
+    expect process.wait_for_exit(1m) == 0
+    expect run_command("status job").stdout == "Nothing is pending for issue set 2.\n"
+  })
+}
+
+test "a sheet that's deleted while the folder is being read doesn't stop the issue" with scenarios {
+  with_office(() => {
+    set_disk_fault(:slow(100ms))
+    process = start_command("issue job")
+    wait(100ms * each(1..30) + 50ms)
+    remove_file("job/b.dwg")
+    expect process.wait_for_exit(1m) == 0
+
+    // If it went too late for this set, it's reported in the next.
+    outcome = (rows(process.stdout()), rows(run_command("status job").stdout))
+    expect outcome == ("a.dwg - A new", "")
+      or outcome == ("a.dwg - A new; b.dwg - A new", "b.dwg A - deleted")
+  })
+}
+
 test "a sheet that goes or arrives while an issue waits is in that set" with scenarios {
   with_office(() => {
     _ = issue_rows()
@@ -319,6 +362,22 @@ test "the watcher marks and logs sheets as they're saved, put back, issued and d
       info: set issued set=2 sheets=2 new_revisions=1
       info: sheet pending sheet="a.dwg" old="A" new="-" change="deleted"
       info: sheet left pending sheet="a.dwg" old="A" new="-" change="deleted"
+
+      """
+  })
+}
+
+test "the watcher logs a pending sheet again if the reason changes" with scenarios {
+  with_office(() => {
+    _ = issue_rows()
+    write_file("job/a.dwg", "plan, with a door")
+    watcher = start_command("watch job")
+    wait(1s)
+    remove_file("job/a.dwg")
+    wait(1s)
+    expect watcher.stderr() == """
+      info: sheet pending sheet="a.dwg" old="A" new="B" change="revised"
+      info: sheet pending sheet="a.dwg" old="A" new="-" change="deleted"
 
       """
   })

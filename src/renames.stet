@@ -16,6 +16,14 @@ pub Moves is Json { is_saved = true }
 // Notes that a file was renamed. One that isn't an issued sheet, such as the temporary file of a
 // save, leaves what's known about its new name as it is.
 pub fn Moves.follow(edit self, register: Register, from: Str, to: Str) {
+  spec before = old @issued_names
+  claim @issued_names.get(to)
+    == (before.get(from) else (if register.is_in_set(from) { from } else { before.get(to) }))
+  claim from == to or not @issued_names.has(from)
+  claim every other: Text {
+    other == from or other == to or @issued_names.get(other) == before.get(other)
+  }
+
   if @issued_names.swap_remove(from) is some(issued_name) {
     @issued_names[to] = issued_name
   } else if register.is_in_set(from) {

@@ -55,14 +55,20 @@ await_row $pending 'Nothing is pending for issue set 3.'
 # While the watcher is stopped, more changes are made than Linux queues by default.
 kill -STOP $watcher
 for sheet in job/S-*.dwg; do echo 'new title block' >> "$sheet"; done
+
+# So this edit's events are lost, and it keeps the size and the time too.
+touch -r job/T-2.dwg stamp
+printf X | dd of=job/T-2.dwg conv=notrunc 2> /dev/null
+touch -r stamp job/T-2.dwg
 kill -CONT $watcher
 await_row $pending 'S-9999.dwg A B revised'
-expect_count $pending revised 19998
+await_row $pending 'T-2.dwg B C revised'
+expect_count $pending revised 19999
 
 kill -TERM $watcher
 wait $watcher
 expect_count log 'set issued' 1
-expect_count log 'sheet left pending' 19998
+expect_count log 'sheet left pending' 19999
 
 # A rename that's made just before the terminal closes is still remembered.
 mkdir small
