@@ -285,7 +285,8 @@ test "an issue outwaits four seconds of saves, even if they keep the size" with 
   })
 }
 
-test "a sheet that's deleted while the folder is being read doesn't stop the issue" with scenarios {
+test "a sheet that's deleted during an issue is left out, or is reported in the next set"
+    with scenarios {
   with_office(() => {
     set_disk_fault(:slow(100ms))
     process = start_command("issue job")
