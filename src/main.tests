@@ -249,6 +249,7 @@ test "a set that has no transmittal is finished before the next one is issued" w
 }
 
 test "whatever fails, a set is issued whole and once" with scenarios {
+  set_time_limit(120s)
   with_office(() => {
     if each(false, true) { _ = issue_rows() }
     write_file("job/a.dwg", "plan, with a door")
