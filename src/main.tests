@@ -217,6 +217,37 @@ test "a lost or old register is refused while any later transmittal is left" wit
   })
 }
 
+test "status and watch refuse a lost or old register too" with scenarios {
+  with_office(() => {
+    _ = issue_rows()
+    backup = read_file("job/register/register.json") else panic("a set was issued")
+    write_file("job/a.dwg", "plan, with a door")
+    _ = issue_rows()
+    remove_file("job/register/register.json")
+    if each(false, true) { write_file("job/register/register.json", backup) }
+    process = start_command(each("status job", "watch job"))
+    expect process.wait_for_exit(1s) == 1 and process.stdout() == ""
+    expect process.stderr().contains("so the register is missing or out of date")
+  })
+}
+
+test "a register that's lost under the watcher is reported, and isn't logged as a set"
+    with scenarios {
+  with_office(() => {
+    _ = issue_rows()
+    backup = read_file("job/register/register.json") else panic("a set was issued")
+    watcher = start_command("watch job")
+    wait(1s)
+    if each(false, true) { remove_file("job/register/transmittal-001.txt") }
+    remove_file("job/register/register.json")
+    expect marked_rows() == "" and watcher.stderr().contains("missing or out of date")
+
+    write_file("job/register/register.json", backup)
+    write_file("job/a.dwg", "plan, with a door")
+    expect marked_rows() == "a.dwg A B revised" and not watcher.stderr().contains("set issued")
+  })
+}
+
 // Each file that the program keeps, with what it holds.
 fn register_files() -> Map<Text, Text?> {
   names = main_host().run_function(() => io.list_names("job/register") catch e { panic("{e}") })
