@@ -31,6 +31,18 @@ pub fn latest_set(sheets: io.Folder) -> IssueSet? {
     any io.Folder.read(_, path, _) failed e { path == register_path and e.reason is :missing }
   }
 
+  // No command works from a register that's older than a transmittal beside it.
+  claim if succeeds {
+    (any io.Folder.list_names(_, path) failed e { path == folder_name and e.reason is :missing })
+      or any io.Folder.list_names(_, path) returned names {
+        path == folder_name and every name in names {
+          if transmittal_number(name) is some(number) {
+            number <= (result?.register.set_number else 0)
+          }
+        }
+      }
+  }
+
   // Every set has a number and a sheet. If either field is left out, it reads as an empty
   // register's.
   set = try load<IssueSet>(sheets, register_path)
@@ -49,6 +61,15 @@ fn load<T: Json + Owned>(sheets: io.Folder, path: Str) -> T? {
 }
 
 pub fn load_register(sheets: io.Folder) -> Register {
+  claim if succeeds {
+    last latest_set returned latest
+      and if latest is some(set) {
+        identical(result, set.register)
+      } else {
+        result.set_number == 0 and result.sheets.is_empty()
+      }
+  }
+
   latest_set(sheets)?.register else Register {}
 }
 
