@@ -46,8 +46,10 @@
   starting. Removing moves.json only forgets the renames that the watcher has seen since the last set.
 - If the latest set has no transmittal, as after a crash, `issue` first writes and prints that one.
 - A transmittal is never overwritten. If FOLDER/register has one for any later set than the
-  register's, the register must be lost or old, and `issue` refuses and writes nothing. That's the
-  only way that it can tell, so leave the latest transmittal there.
+  register's, the register must be lost or old, and it's refused as a damaged one is. That's the
+  only way that `issue` and `status` can tell, so leave the latest transmittal there.
+- If the register is damaged or goes back to an earlier set while the watcher runs, it logs an error
+  at each look, and leaves pending.txt as it is.
 - Times on a transmittal are in UTC.
 - One watcher runs for each folder. It also looks every 30 seconds, for network shares that send no
   events. At SIGINT, SIGTERM or SIGHUP it takes a last look, for up to two seconds, logs each sheet

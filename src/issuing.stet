@@ -1,5 +1,4 @@
 // The issue command.
-import error
 import io
 import logging
 import ./records { IssueSet }
@@ -27,7 +26,6 @@ pub fn issue(top: Path) {
   _lock = store.lock()
   latest = records.latest_set(folder)
   register = latest?.register else Register {}
-  check_is_current(store, register)
   was_unfinished = latest is some(set) and finish(store, set)
 
   // The moves are read second, which gives the watcher time to save the last of them.
@@ -39,18 +37,6 @@ pub fn issue(top: Path) {
   }
 
   publish(store, IssueSet { issued_at: Clock.now(), register: next })
-}
-
-// Issuing from a register that was lost, or restored from a backup, would reuse letters. Any later
-// transmittal shows that, even if the very next one has been filed somewhere else.
-fn check_is_current(store: io.Folder, register: Register) {
-  for name in store.list_names() {
-    if records.transmittal_number(name) is some(number) and number > register.set_number {
-      fail error.other(
-        "{store.name_of(name)} already exists, so the register is missing or out of date"
-      )
-    }
-  }
 }
 
 // Completes a set whose run stopped after saving the register. Returns whether that was needed.

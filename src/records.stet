@@ -43,16 +43,27 @@ pub fn latest_set(sheets: io.Folder) -> IssueSet? {
       }
   }
 
+  // The listing comes first, or a set that's issued in between would make the register look old.
+  names = sheets.list_names(folder_name) catch io.Error { reason: :missing, .. } { [] }
+  latest = load<IssueSet>(sheets, register_path)
+
   // Every set has a number and a sheet. If either field is left out, it reads as an empty
   // register's.
-  set = try load<IssueSet>(sheets, register_path)
-  if set.register.set_number == 0 or set.register.sheets.is_empty() {
+  if latest is some(set) and (set.register.set_number == 0 or set.register.sheets.is_empty()) {
     fail error.other(
       "{sheets.name_of(register_path)} is damaged: it has no set number or no sheets"
     )
   }
 
-  set
+  // A register that was lost, or restored from a backup, would reuse letters. Any later transmittal
+  // shows that, even if the very next one has been filed somewhere else.
+  set_number = latest?.register.set_number else 0
+  if names.first_where(name => (transmittal_number(name) else 0) > set_number) is some(later) {
+    path = sheets.name_of("{folder_name}/{later}")
+    fail error.other("{path} already exists, so the register is missing or out of date")
+  }
+
+  latest
 }
 
 fn load<T: Json + Owned>(sheets: io.Folder, path: Str) -> T? {
@@ -76,7 +87,7 @@ pub fn load_register(sheets: io.Folder) -> Register {
 pub fn transmittal_name(set_number: Int) -> Text { "transmittal-{set_number.zero_pad(3)}.txt" }
 
 // Returns none if the name isn't a transmittal's.
-pub fn transmittal_number(name: Str) -> Int? {
+fn transmittal_number(name: Str) -> Int? {
   rest = try name.strip_prefix("transmittal-")
   digits = try rest.strip_suffix(".txt")
   digits.parse_digits(10)

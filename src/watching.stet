@@ -112,6 +112,10 @@ fn Watcher.refresh(edit self) {
   folder = io.Folder.open_to_read(@top)
   register = records.load_register(folder)
   if @set_number is some(number) and number != register.set_number {
+    if register.set_number < number {
+      fail error.other("set {number} has been issued, so the register is missing or out of date")
+    }
+
     issuing.log_set(register)
     @pending.clear()
   }
