@@ -595,6 +595,26 @@ test "what's done just before the watcher is stopped is still marked and remembe
   })
 }
 
+// Keeps the watcher reading a file that has since been deleted, until the disk is set to `:ok`.
+fn keep_watcher_busy() {
+  write_file("job/survey.e57", "points")
+  set_disk_fault(:stalled("job/survey.e57"))
+  wait(1s)
+  remove_file("job/survey.e57")
+}
+
+test "a rename is followed while the watcher is busy reading another sheet" with scenarios {
+  with_office(() => {
+    _ = issue_rows()
+    _ = start_command("watch job")
+    wait(1s)
+    keep_watcher_busy()
+    rename("a.dwg", "c.dwg")
+    write_file("job/c.dwg", "plan, with a door")
+    expect issue_rows() == "b.dwg A A unchanged; c.dwg A B revised, renamed from a.dwg"
+  })
+}
+
 // The drafter may go straight on after a step, or give the watcher time to look.
 type TimedSteps = List<(Step, Bool)> where it.size <= 16
 

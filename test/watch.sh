@@ -13,7 +13,7 @@ await_row() {
 }
 
 expect_count() {
-  count=$(grep -c -- "$2" "$1")
+  count=$(grep -c -- "$2" "$1" || true)
   [ "$count" = "$3" ] || { echo "expected $3 of '$2' in $1, but got $count"; exit 1; }
 }
 
@@ -64,6 +64,7 @@ kill -CONT $watcher
 await_row $pending 'S-9999.dwg A B revised'
 await_row $pending 'T-2.dwg B C revised'
 expect_count $pending revised 19999
+expect_count log 'renames may have been missed' 1
 
 kill -TERM $watcher
 wait $watcher
@@ -84,3 +85,44 @@ wait $watcher
 expect_count log 'sheet left pending' 1
 "$PROGRAM" status small > out
 expect_count out 'revised, renamed from a.dwg' 1
+
+# So are thousands, whose events take several reads, even if a huge file then uses up the last look.
+mkdir batch
+for number in $(seq 2000); do echo "sheet $number" > "batch/S-$number.dwg"; done
+"$PROGRAM" issue batch > out
+"$PROGRAM" watch batch 2> log &
+watcher=$!
+await_row batch/register/pending.txt 'Nothing is pending for issue set 2.'
+truncate -s 100G batch/survey.e57  # It takes no room on the disk.
+sleep 1
+kill -STOP $watcher
+for number in $(seq 2000); do
+  mv "batch/S-$number.dwg" "batch/T-$number.dwg"
+  echo 'new title block' >> "batch/T-$number.dwg"
+done
+kill -TERM $watcher
+kill -CONT $watcher
+wait $watcher
+rm batch/survey.e57
+"$PROGRAM" status batch > out
+expect_count out 'revised, renamed from' 2000
+expect_count log 'stopped before every sheet was read' 1
+
+# Nor is one lost behind more changes than Linux queues, while the watcher reads a huge file.
+"$PROGRAM" issue batch > out
+"$PROGRAM" watch batch 2> log &
+watcher=$!
+await_row batch/register/pending.txt 'Nothing is pending for issue set 3.'
+truncate -s 100G batch/survey.e57
+sleep 1
+for _ in $(seq 10); do
+  for sheet in batch/T-*.dwg; do echo 'a note' >> "$sheet"; done
+  sleep 0.2
+done
+mv batch/T-1.dwg batch/U-1.dwg
+await_row batch/register/moves.json '{"after_set":2,"issued_names":{"U-1.dwg":"T-1.dwg"}}'
+rm batch/survey.e57
+"$PROGRAM" issue batch > out
+expect_count out 'U-1.dwg .* revised, renamed from T-1.dwg' 1
+kill -TERM $watcher
+wait $watcher
