@@ -618,39 +618,72 @@ test "a rename is followed while the watcher is busy reading another sheet" with
 // The drafter may go straight on after a step, or give the watcher time to look.
 type TimedSteps = List<(Step, Bool)> where it.size <= 16
 
+// Takes the steps in an office that has issued two sheets, and then issues a last set. The
+// watcher's pending list is checked at each pause if `is_list_current`.
+fn check_history(steps: [(Step, Bool)], is_list_current: Bool) {
+  var office = Office.new()
+  for name in ["a.dwg", "b.dwg"] { remove_file("job/{name}") }
+  opening: List<(Step, Bool)> = [
+    (:save(:a, :plan), false),
+    (:save(:b, :section), false),
+    (:issue, false),
+  ]
+  for (step, pauses) in opening + steps + [(:issue, true)] {
+    if not office.apply(step) { continue }
+    match step {
+      :save(name, drawing) => write_file("job/{name.name}", drawing.name)
+      :rename(from, to) => rename(from.name, to.name)
+      :delete(name) => remove_file("job/{name.name}")
+      :issue => {
+        if pauses { wait(1s) }
+        listed = read_file("job/register/pending.txt") else panic("the watcher writes the list")
+        result = run_command("issue job")
+        expect result.exit_code == 0
+        office.receive(result.stdout)
+        if pauses and is_list_current { expect rows(listed) == changed_rows(result.stdout) }
+        expect revision_rows() == office.revision_rows()
+      }
+    }
+
+    if pauses {
+      marked = marked_rows()
+      if is_list_current { expect marked == rows(run_command("status job").stdout) }
+    }
+  }
+}
+
 test "over any history, the watcher, status and issue agree with the model" (steps: TimedSteps)
     with scenarios {
   with_office(() => {
     _ = start_command("watch job")
     wait(1s)
-    var office = Office.new()
-    for name in ["a.dwg", "b.dwg"] { remove_file("job/{name}") }
-    opening: List<(Step, Bool)> = [
-      (:save(:a, :plan), false),
-      (:save(:b, :section), false),
-      (:issue, false),
-    ]
-    for (step, pauses) in opening + steps + [(:issue, true)] {
-      if not office.apply(step) { continue }
-      match step {
-        :save(name, drawing) => write_file("job/{name.name}", drawing.name)
-        :rename(from, to) => rename(from.name, to.name)
-        :delete(name) => remove_file("job/{name.name}")
-        :issue => {
-          if pauses { wait(1s) }
-          listed = read_file("job/register/pending.txt") else panic("the watcher writes the list")
-          result = run_command("issue job")
-          expect result.exit_code == 0
-          office.receive(result.stdout)
-          if pauses { expect rows(listed) == changed_rows(result.stdout) }
-          expect revision_rows() == office.revision_rows()
-        }
-      }
+    check_history(steps, is_list_current: true)
+  })
+}
 
-      if pauses {
-        expect marked_rows() == rows(run_command("status job").stdout)
-      }
-    }
+// Edits each file that's renamed, so that only the watcher can tell where it came from.
+fn with_edits(steps: TimedSteps) -> List<(Step, Bool)> {
+  var edited = List<(Step, Bool)>()
+  for (step, pauses) in steps {
+    edited.push((step, pauses))
+    if step is :rename(_, to) { edited.push((:save(to, :detail), false)) }
+  }
+
+  edited
+}
+
+test "over any history, a busy watcher changes no transmittal, and then catches up" (
+  steps: TimedSteps,
+) with scenarios {
+  with_office(() => {
+    _ = start_command("watch job")
+    wait(1s)
+    keep_watcher_busy()
+    check_history(with_edits(steps), is_list_current: false)
+    write_file("job/f.dwg", "roof")
+    set_disk_fault(:ok)
+    wait(1s)  // The stalled call takes a moment to return.
+    expect marked_rows() == "f.dwg - A new"
   })
 }
 
