@@ -53,5 +53,8 @@
 - Times on a transmittal are in UTC.
 - One watcher runs for each folder. It also looks every 30 seconds, for network shares that send no
   events. At SIGINT, SIGTERM or SIGHUP it takes a last look, for up to two seconds, logs each sheet
-  left pending and exits with 0. It exits with 1 if the folder is moved or removed.
+  left pending and exits with 0. It warns if that wasn't long enough to read every sheet. It exits
+  with 1 if the folder is moved or removed.
+- The watcher saves each rename promptly, however long the sheets take to read. If Linux drops
+  events, it warns that renames may have been missed.
 - pending.txt is only kept up to date while the watcher runs. Its first line says which set it's for.

@@ -1,16 +1,18 @@
 // The watch command. It only marks sheets: an issue reads them all again, so it's right even if
 // nothing was watching.
+import cores
 import error
 import file_watch
 import io
 import logging
+import queue
 import system
 import tasks
 import unix
+import ./following { Follower }
 import ./issuing
 import ./records
 import ./register { Contents, Register, Sheet }
-import ./renames { Moves }
 import ./reports
 import ./sheets { Scanner }
 
@@ -24,15 +26,16 @@ const rescan_interval = 30s
 // This has to fit well inside the time that main allows after a signal.
 const max_last_look = 2s
 
-type Watcher {
+type Changes = List<unix.Change>
+
+// Keeps the pending list and the log up to date.
+type Marker {
   top: Path,
   scanner: Scanner = Scanner.new(),
   set_number: Int? = none,  // the latest set, at the last look
   pending: Map<Text, Mark> = Map(),
   unreadable: Set<Text> = Set(),
   saved_list: Text? = none,
-  departure: unix.Change? = none,  // the first half of the latest rename
-  unsaved_moves: List<(Text, Text)> = [],
 }
 
 // What the log has said about a pending sheet.
@@ -45,16 +48,49 @@ pub fn watch(top: Path) {
 
   // The watch begins before the first look, so that no save can come unseen between the two.
   var tree = file_watch.watch_tree_filtered(top, [], is_skipped)
-  var watcher = Watcher { top }
-  watcher.refresh() catch e {
+  var follower = Follower.new(top)
+
+  // A look can take minutes, so it's in a task of its own. Meanwhile the changes have to be read
+  // before Linux drops them, and the renames saved before an issue needs them.
+  queue.Queue<Changes>.new(system.no_limit).with_handle(unmarked => {
+    var (_, marker) = tasks.all(
+      () => while not tasks.is_canceled() {
+        changes = gather_changes(edit tree, top, rescan_interval, max_gathering)
+        follower.follow(changes)
+        _ = queue.try_put(unmarked, changes)
+      },
+      () => keep_marking(top, unmarked),
+    )
+
+    // A rename that was made just before the signal would otherwise be forgotten.
+    tasks.uncanceled(max_last_look, () => {
+      changes = gather_changes(edit tree, top, pause, max_last_look / 2)
+      follower.follow(changes)
+      marker.look_again(queue.drain(unmarked).join([]) + changes)
+      if tasks.is_canceled() {
+        logging.warn("stopped before every sheet was read, so more may be pending", [])
+      }
+    })
+
+    for name, mark in marker.pending { mark.log("sheet left pending", name) }
+  })
+}
+
+// Takes a first look, and another after each batch of changes, until the task is canceled.
+fn keep_marking(
+  top: Path,
+  unmarked: concurrent fn(take queue.Request<Changes>) -> queue.Response<Changes>,
+) -> Marker {
+  var marker = Marker { top }
+  marker.refresh() catch e {
     if not tasks.is_canceled() { fail e }
   }
 
-  while not tasks.is_canceled() { watcher.look_again(gather_changes(edit tree)) }
+  while queue.pop_many(unmarked, system.no_limit) is :ok(batches) {
+    marker.look_again(batches.join([]))
+  }
 
-  // A rename that was made just before the signal would otherwise be forgotten.
-  tasks.uncanceled(max_last_look, () => watcher.look_again(next_changes(edit tree, pause)))
-  for name, mark in watcher.pending { mark.log("sheet left pending", name) }
+  marker
 }
 
 // Only the sheets and the register file matter. The watcher's own saves mustn't wake it.
@@ -64,24 +100,34 @@ fn is_skipped(path: [u8], is_folder: Bool) -> Bool {
   if name.contains("/") { name != records.register_path } else { not sheets.is_sheet_name(name) }
 }
 
-fn gather_changes(edit tree: file_watch.TreeWatch) -> List<unix.Change> {
-  var changes = next_changes(edit tree, rescan_interval)
+// Waits up to `wait` for a change, and then gathers more until a pause, or for at most `limit`.
+fn gather_changes(
+  edit tree: file_watch.TreeWatch,
+  top: Path,
+  wait: Duration,
+  limit: Duration,
+) -> Changes {
+  var changes = next_changes(edit tree, wait)
   var latest = copy changes
-  tasks.limit_waits(max_gathering, () => {
+  tasks.limit_waits(limit, () => {
     while not latest.is_empty() and not latest.any(change => change.kind is :watch_ended) {
       latest = next_changes(edit tree, pause)
       changes.extend(latest)
     }
   })
 
+  if latest.any(change => change.kind is :watch_ended) {
+    fail error.other("{top.display()} was moved or removed")
+  }
+
   changes
 }
 
-fn next_changes(edit tree: file_watch.TreeWatch, wait: Duration) -> List<unix.Change> {
+fn next_changes(edit tree: file_watch.TreeWatch, wait: Duration) -> Changes {
   tasks.limit_waits(wait, () => tree.next_skipping(is_skipped)) else []
 }
 
-fn Watcher.look_again(edit self, changes: [unix.Change]) {
+fn Marker.look_again(edit self, changes: [unix.Change]) {
   for change in changes { @note(change) }
   if tasks.is_canceled() { return }
 
@@ -93,22 +139,13 @@ fn Watcher.look_again(edit self, changes: [unix.Change]) {
   }
 }
 
-fn Watcher.note(edit self, change: unix.Change) {
+fn Marker.note(edit self, change: unix.Change) {
   // A save can keep a file's size and time, so any event has the file read again.
-  name = system.decode_file_name(change.name)
-  @scanner.forget(name)
-  match change.kind {
-    :moved_away => @departure = change
-    :moved_here => if @departure is some(from) and from.move_id == change.move_id {
-      @unsaved_moves.push((system.decode_file_name(from.name), name))
-    }
-    :events_lost => @scanner = Scanner.new()
-    :watch_ended => fail error.other("{@top.display()} was moved or removed")
-    :created | :removed | :written | :closed_after_write | :metadata_changed | :unreadable => {}
-  }
+  @scanner.forget(system.decode_file_name(change.name))
+  if change.kind is :events_lost { @scanner = Scanner.new() }
 }
 
-fn Watcher.refresh(edit self) {
+fn Marker.refresh(edit self) {
   folder = io.Folder.open_to_read(@top)
   register = records.load_register(folder)
   if @set_number is some(number) and number != register.set_number {
@@ -121,8 +158,8 @@ fn Watcher.refresh(edit self) {
   }
 
   @set_number = register.set_number
-  moves = @record_moves(folder, register)
-  next = register.next_set(@read_contents(folder, register), moves)
+  moves = records.load_moves(folder, register)
+  next = register.next_set(@read_contents(register), moves)
   @mark_pending(next)
   list = reports.pending(next) + reports.unreadable(@unreadable.keys())
   if @saved_list != list {
@@ -132,8 +169,8 @@ fn Watcher.refresh(edit self) {
 }
 
 // A sheet that can't be read is reported as that, and doesn't keep the others from being marked.
-fn Watcher.read_contents(edit self, folder: io.Folder, register: Register) -> Contents {
-  var scan = @scanner.scan(folder)
+fn Marker.read_contents(edit self, register: Register) -> Contents {
+  var scan = @scan()
   for name, failure in scan.unreadable {
     if not @unreadable.has(name) {
       logging.warn("can't read a sheet", [("sheet", "{name}"), ("reason", "{failure.reason}")])
@@ -148,17 +185,20 @@ fn Watcher.read_contents(edit self, folder: io.Folder, register: Register) -> Co
   scan.contents
 }
 
-fn Watcher.record_moves(edit self, folder: io.Folder, register: Register) -> Moves {
-  saved = records.load_moves(folder, register)
-  var moves = copy saved
-  for (from, to) in @unsaved_moves { moves.follow(register, from, to) }
-  if moves != saved { records.save_moves(@top, moves) }
-  @unsaved_moves.clear()
-  moves
+// Calls on files ordinarily hold up every task, the follower's included.
+fn Marker.scan(edit self) -> sheets.Scan {
+  (scanner, scan) = cores.without_blocking(() => {
+    var working = copy @scanner
+    found = working.scan(io.Folder.open_to_read(@top))
+    (working, found)
+  })
+
+  @scanner = scanner
+  scan
 }
 
 // Logs each sheet that has become pending, is pending for another reason, or no longer is.
-fn Watcher.mark_pending(edit self, next: Register) {
+fn Marker.mark_pending(edit self, next: Register) {
   pending = Map.of(reports.pending_names(next), name => (name, Mark.of(next.sheets[name])))
   for name, _ in @pending {
     if not pending.has(name) {
