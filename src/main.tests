@@ -539,6 +539,47 @@ test "a move that was seen before the last set isn't used again" with scenarios 
   })
 }
 
+test "a rename that the watcher only sees after the set isn't taken for a later one"
+    with scenarios {
+  with_office(() => {
+    _ = issue_rows()
+    watcher = start_command("watch job")
+    wait(1s)
+    watcher.signal(:stop)
+    rename("a.dwg", "c.dwg")
+    write_file("job/a.dwg", "roof")
+    expect issue_rows() == "a.dwg A B revised; b.dwg A A unchanged; c.dwg - A new"
+    watcher.signal(:cont)
+    wait(1s)
+    rename("c.dwg", "d.dwg")
+    remove_file("job/a.dwg")
+    expect issue_rows() == "a.dwg B - deleted; b.dwg A A unchanged; d.dwg A A renamed from c.dwg"
+  })
+}
+
+test "a rename at any moment of an issue is followed, in that set or the next" with scenarios {
+  with_office(() => {
+    _ = issue_rows()
+    _ = start_command("watch job")
+    write_file("job/b.dwg", "section, with a stair")
+    wait(1s)
+    process = start_command("issue job")
+    wait(500ms + 2ms * each(0..35))  // These cover its last check of the folder, and its saves.
+    process.signal(:stop)
+    rename("a.dwg", "c.dwg")
+    write_file("job/c.dwg", "plan, with a door")
+    rename("c.dwg", "d.dwg")
+    wait(1s)
+    process.signal(:cont)
+    expect process.wait_for_exit(1m) == 0
+
+    followed = "d.dwg A B revised, renamed from a.dwg"
+    outcome = (rows(process.stdout()), issue_rows())
+    expect outcome == ("b.dwg A B revised; {followed}", "")
+      or outcome == ("a.dwg A A unchanged; b.dwg A B revised", "b.dwg B B unchanged; {followed}")
+  })
+}
+
 fn set_mode(name: Str, mode: Int) {
   main_host().run_function(() => file_details.chmod("job/{name}", mode) catch e { panic("{e}") })
 }
