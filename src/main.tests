@@ -6,6 +6,7 @@ import server/scenarios {
   run_command, set_disk_fault, start_command, wait, write_file,
 }
 import ./office_model { Office, Step }
+import ./renames { Moves }
 
 // Runs a test's commands in an office whose folder has two sheets.
 fn with_office(scene: fn()) {
@@ -659,6 +660,15 @@ test "a rename is followed while the watcher is busy reading another sheet" with
 // The drafter may go straight on after a step, or give the watcher time to look.
 type TimedSteps = List<(Step, Bool)> where it.size <= 16
 
+fn change_files(step: Step) {
+  match step {
+    :save(name, drawing) => write_file("job/{name.name}", drawing.name)
+    :rename(from, to) => rename(from.name, to.name)
+    :delete(name) => remove_file("job/{name.name}")
+    :issue => {}
+  }
+}
+
 // Takes the steps in an office that has issued two sheets, and then issues a last set. The
 // watcher's pending list is checked at each pause if `is_list_current`.
 fn check_history(steps: [(Step, Bool)], is_list_current: Bool) {
@@ -671,19 +681,15 @@ fn check_history(steps: [(Step, Bool)], is_list_current: Bool) {
   ]
   for (step, pauses) in opening + steps + [(:issue, true)] {
     if not office.apply(step) { continue }
-    match step {
-      :save(name, drawing) => write_file("job/{name.name}", drawing.name)
-      :rename(from, to) => rename(from.name, to.name)
-      :delete(name) => remove_file("job/{name.name}")
-      :issue => {
-        if pauses { wait(1s) }
-        listed = read_file("job/register/pending.txt") else panic("the watcher writes the list")
-        result = run_command("issue job")
-        expect result.exit_code == 0
-        office.receive(result.stdout)
-        if pauses and is_list_current { expect rows(listed) == changed_rows(result.stdout) }
-        expect revision_rows() == office.revision_rows()
-      }
+    change_files(step)
+    if step is :issue {
+      if pauses { wait(1s) }
+      listed = read_file("job/register/pending.txt") else panic("the watcher writes the list")
+      result = run_command("issue job")
+      expect result.exit_code == 0
+      office.receive(result.stdout)
+      if pauses and is_list_current { expect rows(listed) == changed_rows(result.stdout) }
+      expect revision_rows() == office.revision_rows()
     }
 
     if pauses {
@@ -726,6 +732,44 @@ test "over any history, a busy watcher changes no transmittal, and then catches 
     wait(1s)  // The stalled call takes a moment to return.
     expect marked_rows() == "f.dwg - A new"
   })
+}
+
+test "however late the watcher sees a history, it saves just the moves since the last set" (
+  steps: TimedSteps,
+) with scenarios {
+  with_office(() => {
+    watcher = start_command("watch job")
+    wait(1s)
+    watcher.signal(:stop)
+    var office = Office.new(), register = Register {}, expected = Moves {}
+    opening: List<Step> = [:save(:a, :plan), :save(:b, :section), :save(:c, :detail), :issue]
+    for step in opening + steps.map(((step, _)) => step) {
+      if not office.apply(step) { continue }
+      change_files(step)
+      if step is :rename(from, to) { expected.follow(register, from.name, to.name) }
+      if step is :issue and not issue_rows().is_empty() {
+        register = load_saved().0
+        expected = Moves { after_set: register.set_number }
+      }
+    }
+
+    watcher.signal(:cont)
+    wait(1s)
+    expect load_saved().1 == expected
+  })
+}
+
+fn load_saved() -> (Register, Moves) {
+  main_host()
+    .run_function(
+      () => {
+        folder = io.Folder.open_to_read("job")
+        register = records.load_register(folder)
+        (register, records.load_moves(folder, register))
+      } catch e {
+        panic("{e}")
+      }
+    )
 }
 
 fn changed_rows(transmittal: Str) -> Text {
