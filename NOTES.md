@@ -57,4 +57,6 @@
   with 1 if the folder is moved or removed.
 - The watcher saves each rename promptly, however long the sheets take to read. If Linux drops
   events, it warns that renames may have been missed.
+- `issue` doesn't wait for a watcher that's suspended or can't save, so that set is made as if there
+  were none. A rename that's made while a set is being saved counts toward the next one.
 - pending.txt is only kept up to date while the watcher runs. Its first line says which set it's for.

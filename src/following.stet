@@ -6,18 +6,32 @@ import system
 import tasks
 import unix
 import ./records
+import ./register { Register }
+import ./renames { Moves }
 
 pub type Follower {
   top: Path,
+  set_number: Int,
   departure: unix.Change? = none,  // the first half of the latest rename
-  unsaved_moves: List<(Text, Text)> = [],
+  trail: Trail = Trail {},
 }
 
-pub fn Follower.new(top: Path) -> Follower { Follower { top } }
+// The renames that have been seen since the follower learned of its set. Each Size is a position
+// among them.
+type Trail {
+  renames: List<(Text, Text)> = [],
+  first_unsaved: Size = 0,
+  vacated_at: Map<Text, Size> = Map(),  // names that a rename has left, and no file has taken since
+  register_saved_at: Size? = none,      // set until the register has been read again
+}
+
+pub fn Follower.start(top: Path) -> Follower {
+  Follower { top, set_number: records.load_register(io.Folder.open_to_read(top)).set_number }
+}
 
 pub fn Follower.follow(edit self, changes: [unix.Change]) {
   for change in changes { @note(change) }
-  if tasks.is_canceled() or @unsaved_moves.is_empty() { return }
+  if tasks.is_canceled() or not @trail.has_news() { return }
 
   // A full disk, say, needn't end the watch, since the next call tries again.
   @save() catch e {
@@ -26,14 +40,21 @@ pub fn Follower.follow(edit self, changes: [unix.Change]) {
 }
 
 fn Follower.note(edit self, change: unix.Change) {
+  name = system.decode_file_name(change.name)
   match change.kind {
     :moved_away => @departure = change
-    :moved_here => if @departure is some(from) and from.move_id == change.move_id {
-      @unsaved_moves.push(
-        (system.decode_file_name(from.name), system.decode_file_name(change.name))
-      )
+    :created => @trail.note_arrival(name)
+    :moved_here => {
+      if @departure is some(from) and from.move_id == change.move_id {
+        @trail.note_rename(system.decode_file_name(from.name), name)
+      }
+
+      @trail.note_arrival(name)
     }
-    :events_lost => logging.warn("too many changes at once, so renames may have been missed", [])
+    :events_lost => {
+      logging.warn("too many changes at once, so renames may have been missed", [])
+      @trail.vacated_at.clear()
+    }
     else => {}
   }
 }
@@ -42,8 +63,43 @@ fn Follower.save(edit self) {
   folder = io.Folder.open_to_read(@top)
   register = records.load_register(folder)
   saved = records.load_moves(folder, register)
-  var moves = copy saved
-  for (from, to) in @unsaved_moves { moves.follow(register, from, to) }
+
+  // A set that's finished after a crash is saved again, and then its moves still stand.
+  new_set_at = if register.set_number == @set_number { none } else { @trail.register_saved_at }
+  var (moves, first) = match new_set_at {
+    some(at) => (Moves { after_set: register.set_number }, @trail.first_missed_by(register, at))
+    none => (copy saved, @trail.first_unsaved)
+  }
+
+  for (from, to) in @trail.renames[first..] { moves.follow(register, from, to) }
   if moves != saved { records.save_moves(@top, moves) }
-  @unsaved_moves.clear()
+  if new_set_at is not none { (@set_number, @trail) = (register.set_number, Trail {}) }
+  @trail.first_unsaved = @trail.renames.size
+  @trail.register_saved_at = none
+}
+
+fn Trail.note_rename(edit self, from: Str, to: Str) {
+  @vacated_at[from] = @renames.size
+  @renames.push((from, to))
+}
+
+fn Trail.note_arrival(edit self, name: Str) {
+  _ = @vacated_at.swap_remove(name)
+  if name == records.register_path { @register_saved_at = @renames.size }
+}
+
+fn Trail.has_news(self) -> Bool {
+  @first_unsaved < @renames.size or @register_saved_at is not none
+}
+
+// Finds the first rename that came too late for a new set, which was saved at `saved_at`. An issue
+// reads the folder a moment before it saves, so that's earlier if the set has a name that has been
+// vacant since.
+fn Trail.first_missed_by(self, register: Register, saved_at: Size) -> Size {
+  var first = saved_at
+  for name, at in @vacated_at {
+    if register.is_in_set(name) { first = min(first, at) }
+  }
+
+  first
 }

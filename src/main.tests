@@ -581,6 +581,22 @@ test "a rename at any moment of an issue is followed, in that set or the next" w
   })
 }
 
+test "finishing a set doesn't lose the renames that have been saved since" with scenarios {
+  with_office(() => {
+    _ = issue_rows()
+    first = start_command("watch job")
+    wait(1s)
+    rename("a.dwg", "c.dwg")
+    write_file("job/c.dwg", "plan, with a door")
+    first.signal(:term)
+    expect first.wait_for_exit(1s) == 0
+    _ = start_command("watch job")
+    wait(1s)
+    remove_file("job/register/transmittal-001.txt")
+    expect issue_rows().ends_with("b.dwg A A unchanged; c.dwg A B revised, renamed from a.dwg")
+  })
+}
+
 fn set_mode(name: Str, mode: Int) {
   main_host().run_function(() => file_details.chmod("job/{name}", mode) catch e { panic("{e}") })
 }

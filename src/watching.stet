@@ -48,7 +48,7 @@ pub fn watch(top: Path) {
 
   // The watch begins before the first look, so that no save can come unseen between the two.
   var tree = file_watch.watch_tree_filtered(top, [], is_skipped)
-  var follower = Follower.new(top)
+  var follower = tasks.uncanceled(forever, () => Follower.start(top))
 
   // A look can take minutes, so it's in a task of its own. Meanwhile the changes have to be read
   // before Linux drops them, and the renames saved before an issue needs them.
