@@ -1,3 +1,5 @@
+import system
+
 // The third of three sets, which has every kind of change.
 fn third_set() -> Register {
   Register {}
@@ -60,4 +62,13 @@ test "a file name can't forge a row, or run as a formula" {
   register = Register {}.next_set(Map.of_pairs([("=1+1\nb  A  B", "1")]))
   expect transmittal(register, Moment.epoch()).lines().size == 5
   expect revision_table(register).contains("\"'=1+1")
+}
+
+test "names that aren't UTF-8 can be told apart" {
+  // These are two Russian words, as an archive from Windows names them.
+  plan = system.decode_file_name([0xcf, 0xeb, 0xe0, 0xed])
+  joint = system.decode_file_name([0xd3, 0xe7, 0xe5, 0xeb])
+  register = Register {}.next_set(Map.of_pairs([(plan, "1"), (joint, "2")]))
+  report = each(transmittal(register, Moment.epoch()), pending(register), revision_table(register))
+  expect report.contains(`\xcf\xeb\xe0\xed`) and report.contains(`\xd3\xe7\xe5\xeb`)
 }
