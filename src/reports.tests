@@ -72,3 +72,27 @@ test "names that aren't UTF-8 can be told apart" {
   report = each(transmittal(register, Moment.epoch()), pending(register), revision_table(register))
   expect report.contains(`\xcf\xeb\xe0\xed`) and report.contains(`\xd3\xe7\xe5\xeb`)
 }
+
+table Piece   | bytes: List<u8> {
+  cedilla     | [0xe7]
+  grave       | [0xe8]
+  tab         | "\t".bytes
+  line_break  | "\n".bytes
+  replacement | "\u{fffd}".bytes
+  backslash   | `\`.bytes
+  like_escape | "xe7".bytes
+}
+
+type Pieces = List<Piece> where it.size <= 3
+
+test "different names never have the same row" (names: List<Pieces>) {
+  var contents = Contents()
+  for pieces in names {
+    middle = pieces.map(piece => piece.bytes).join([])
+    contents[system.decode_file_name(concat(["a", middle, ".dwg"]))] = "1"
+  }
+
+  register = Register {}.next_set(contents)
+  printed = transmittal(register, Moment.epoch()).lines()[4..]
+  expect printed.size == contents.size and Set.of(printed).size == contents.size
+}
