@@ -50,6 +50,8 @@
   only way that `issue` and `status` can tell, so leave the latest transmittal there.
 - If the register is damaged or goes back to an earlier set while the watcher runs, it logs an error
   at each look, and leaves pending.txt as it is.
+- In the reports, a name's control characters, and its bytes that aren't UTF-8, are written as
+  `\xe7`. A name's own `\x` is written as `\x5cx`.
 - Times on a transmittal are in UTC.
 - One watcher runs for each folder. It also looks every 30 seconds, for network shares that send no
   events. At SIGINT, SIGTERM or SIGHUP it takes a last look, for up to two seconds, logs each sheet

@@ -2,6 +2,7 @@
 part report_rules
 
 import csv
+import system
 import time
 import unicode
 import ./register { Contents, Register, Sheet }
@@ -10,13 +11,13 @@ import ./renames { Moves }
 // Lists every sheet of the register's latest set, with its old and new letters.
 pub fn transmittal(register: Register, issued_at: Moment) -> Text {
   claim any unicode.format_table(rows, _) returned laid_out {
-    rows == transmittal_rows(register) and result.ends_with(laid_out)
+    rows == spell_rows(transmittal_rows(register)) and result.ends_with(laid_out)
   }
 
   time_of_day = time.TimeOfDay { ..time.time_of_day(issued_at), ms: 0 }
   heading = "Transmittal for issue set {register.set_number}\n"
     + "Issued {time.date(issued_at)} {time_of_day} UTC\n\n"
-  heading + unicode.format_table(transmittal_rows(register), [])
+  heading + unicode.format_table(spell_rows(transmittal_rows(register)), [])
 }
 
 fn transmittal_rows(register: Register) -> List<List<Text>> {
@@ -44,7 +45,7 @@ fn transmittal_rows(register: Register) -> List<List<Text>> {
 // Lists what would change if the set `next` were issued.
 pub fn pending(next: Register) -> Text {
   claim pending_names(next).is_empty() or any unicode.format_table(rows, _) returned laid_out {
-    rows == sheet_rows(next, pending_names(next)) and result.ends_with(laid_out)
+    rows == spell_rows(sheet_rows(next, pending_names(next))) and result.ends_with(laid_out)
   }
 
   names = pending_names(next)
@@ -52,14 +53,15 @@ pub fn pending(next: Register) -> Text {
     return "Nothing is pending for issue set {next.set_number}.\n"
   }
 
-  "Pending for issue set {next.set_number}\n\n" + unicode.format_table(sheet_rows(next, names), [])
+  "Pending for issue set {next.set_number}\n\n"
+    + unicode.format_table(spell_rows(sheet_rows(next, names)), [])
 }
 
 // A note for the end of the pending list. It's empty if every sheet could be read.
 pub fn unreadable(names: [Text]) -> Text {
   if names.is_empty() { return "" }
   "\nThese can't be read, so they may be pending too:\n"
-    + unicode.format_table(names.map(name => List.filled(1, name)), [])
+    + unicode.format_table(names.map(name => List.filled(1, spell(name))), [])
 }
 
 pub fn pending_names(next: Register) -> List<Text> {
@@ -81,12 +83,36 @@ pub fn revision_table(register: Register) -> Text {
   for name in register.sheets.keys().sorted() {
     sheet = register.sheets[name]
     status = if sheet.is_in_set() { "current" } else { "withdrawn" }
-    writer.write_row([name, "{sheet.version.revision}", "{sheet.version.first_set}", status])
+    writer.write_row([spell(name), "{sheet.version.revision}", "{sheet.version.first_set}", status])
   }
 
   // Without the byte-order mark, Excel garbles names that aren't ASCII.
   "\u{feff}{writer.take_text()}"
 }
+
+fn spell_rows(rows: [List<Text>]) -> List<List<Text>> {
+  rows.map(row => row.map(cell => spell(cell)))
+}
+
+// Writes each byte that can't be printed as \xNN. The layout would show them all as U+FFFD, and two
+// sheets could then have one name.
+fn spell(text: Str) -> Text {
+  var spelled = ""
+  for char in text.replace(`\x`, `\x5cx`).chars {
+    // These marks are common in Hebrew and Arabic names, and the layout leaves them out.
+    is_mark = char is '\u{200e}' | '\u{200f}' | '\u{61c}'
+    if char.is_unsafe_to_print() and not is_mark {
+      for byte in system.raw_name_bytes("{char}") { spelled.add("\\x{byte.hex(2)}") }
+    } else {
+      spelled.push_char(char)
+    }
+  }
+
+  spelled
+}
+
+expect spell("Façade\\2\u{200f}.dwg") == "Façade\\2\u{200f}.dwg"
+expect spell("a\tb\\x09") == `a\x09b\x5cx09`
 
 // A renamed sheet has one row, under its new name.
 fn listed_names(register: Register) -> List<Text> {

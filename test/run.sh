@@ -31,6 +31,7 @@ latin1=$(printf 'fa\347ade.dwg')
 echo elevation > "job/$latin1"
 "$PROGRAM" issue job > out
 expect_row out 'a.dwg A B revised'
+expect_row out 'fa\xe7ade.dwg - A new'
 touch job/a.dwg "job/$latin1"
 "$PROGRAM" issue job > out
 expect_row out 'Nothing is pending for issue set 3.'
