@@ -64,7 +64,9 @@ kill -CONT $watcher
 await_row $pending 'S-9999.dwg A B revised'
 await_row $pending 'T-2.dwg B C revised'
 expect_count $pending revised 19999
-expect_count log 'renames may have been missed' 1
+if [ "$(cat /proc/sys/fs/inotify/max_queued_events)" -lt 39000 ]; then
+  expect_count log 'renames may have been missed' 1
+fi
 
 kill -TERM $watcher
 wait $watcher
