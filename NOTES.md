@@ -9,6 +9,20 @@
   - If the name left in an earlier set, a rename onto it is followed only if that doesn't reuse one
     of the name's letters. Otherwise the old name is reported as deleted, and the new one as
     restored, going on from its own last letter.
+  - So renumbering A-102 to A-103 and then A-101 to A-102, with no edits, issues A-101 as deleted,
+    A-102 as revised and A-103 as new, at A. Should renames that the watcher saw come first?
+- **Should `issue` start a register by itself?** It does when it finds no register and no
+  transmittal. So if all of FOLDER/register is lost, every sheet starts again at A, and a backup
+  that's put back without the later transmittals reuses their letters. A separate command to start a
+  job would stop the first. Only a record kept outside the folder would stop the second.
+- **Are A-101.dwg and A-101.DWG one sheet?** They're two, as on Linux. A sheet that's edited and
+  comes back in another case starts again at A, though builders on Windows file it over the old one.
+- **How far should the watcher follow a sheet that's also edited?** Only from one sheet's name
+  straight to another. It's issued as deleted and new if it goes by way of an ignored name or a
+  subfolder. So is a renamed sheet whose program saves it by moving it to a backup name that isn't
+  ignored, and if that backup stays, the backup carries on the letters.
+- **Which other files aren't sheets?** The list below is AutoCAD's and the desktop's. Backups such
+  as .skb, .bpn and .0001.rvt are issued as sheets, and a link to a drawing is passed over silently.
 - **What letter does a new sheet get?** A, in the first set that includes it.
 
 ## Rules that must always hold
@@ -53,10 +67,12 @@
 - In the reports, a name's control characters, and its bytes that aren't UTF-8, are written as
   `\xe7`. A name's own `\x` is written as `\x5cx`.
 - Times on a transmittal are in UTC.
-- One watcher runs for each folder. It also looks every 30 seconds, for network shares that send no
-  events. At SIGINT, SIGTERM or SIGHUP it takes a last look, for up to two seconds, logs each sheet
-  left pending and exits with 0. It warns if that wasn't long enough to read every sheet. It exits
-  with 1 if the folder is moved or removed.
+- One watcher runs for each folder. Its lock is in FOLDER/register, so restart it if you replace
+  that.
+- The watcher also looks every 30 seconds, for network shares that send no events. At SIGINT,
+  SIGTERM or SIGHUP it takes a last look, for up to two seconds, logs each sheet left pending and
+  exits with 0. It warns if that wasn't long enough to read every sheet. It exits with 1 if the
+  folder is moved or removed.
 - The watcher saves each rename promptly, however long the sheets take to read. If Linux drops
   events, it warns that renames may have been missed.
 - `issue` doesn't wait for a watcher that's suspended or can't save, so that set is made as if there
