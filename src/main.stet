@@ -13,11 +13,16 @@ import ./watching
 
 // Keeps the revision letters of a folder of drawing sheets.
 type Command =
-  | watch(folder: cli.File)   // keep running, and mark sheets as pending as they're saved
-  | status(folder: cli.File)  // list the sheets that are pending
-  | issue(folder: cli.File)   // declare an issue set, and print its transmittal
+  | watch(folder: cli.File)         // keep running, and mark sheets as pending as they're saved
+  | status(folder: cli.File)        // list the sheets that are pending
+  | issue(folder: cli.File, Issue)  // declare an issue set, and print its transmittal
+
+data Issue {
+  first: Bool,  // start a new job, by making its first set
+}
 
 Command is cli.Cli
+Issue is cli.Cli
 
 // The register is only ever saved as it was just loaded, or as the set that follows that one.
 claim before records.save_register(_, set) inside issuing.issue {
@@ -96,7 +101,7 @@ fn run(command: Command) {
     :watch(folder) =>
       _ = sockets.until_signal([:int, :term, :hup], 5s, () => watching.watch(folder.path()))
     :status(folder) => status(folder.path())
-    :issue(folder) => issuing.issue(folder.path())
+    :issue(folder, _) => issuing.issue(folder.path())
   }
 }
 

@@ -36,7 +36,7 @@ test "before the first set, every sheet is pending, and other files are ignored"
 
 test "none of the names that NOTES.md lists is a sheet, in either case" with scenarios {
   with_office(() => {
-    _ = issue_rows()
+    _ = first_rows()
     _ = start_command("watch job")
     wait(1s)
     names = ".a.dwg ~a.dwg Thumbs.db desktop.ini plot.log a.dwg~ "
@@ -52,7 +52,7 @@ test "none of the names that NOTES.md lists is a sheet, in either case" with sce
 
 test "a name that's only like an ignored one is a sheet" with scenarios {
   with_office(() => {
-    _ = issue_rows()
+    _ = first_rows()
     name = each("a~1.dwg", "a.tmp.dwg", "a.dwl3", "bak", "site-plot.log", "plot.log.pdf", "a.ini")
     write_file("job/{name}", "x")
     expect rows(run_command("status job").stdout) == "{name} - A new"
@@ -61,7 +61,7 @@ test "a name that's only like an ignored one is a sheet" with scenarios {
 
 test "a wrong folder or command is refused" with scenarios {
   with_office(() => {
-    expect run_command(each("status jbo", "issue jbo", "watch jbo"))
+    expect run_command(each("status jbo", "issue jbo", "issue jbo --first", "watch jbo"))
       == CommandResult { exit_code: 1, stderr: "sheet-register: \"jbo\": no such file or folder\n" }
     expect not main_host().run_function(() => io.exists("jbo") catch e { panic("{e}") })
     expect run_command("status").exit_code == 2
@@ -75,15 +75,21 @@ fn rows(report: Str) -> Text {
 }
 
 // Issues a set, and returns the rows of its transmittal.
-fn issue_rows() -> Text {
-  result = run_command("issue job")
+fn issue_rows(is_first: Bool = false) -> Text {
+  result = run_command(issue_command(is_first))
   expect result.exit_code == 0
   rows(result.stdout)
 }
 
+fn first_rows() -> Text { issue_rows(is_first: true) }
+
+fn issue_command(is_first: Bool) -> Text {
+  if is_first { "issue job --first" } else { "issue job" }
+}
+
 test "an issue set writes the table and the transmittal, and is logged" with scenarios {
   with_office(() => {
-    expect issue_rows() == "a.dwg - A new; b.dwg - A new"
+    expect first_rows() == "a.dwg - A new; b.dwg - A new"
     write_file("job/a.dwg", "plan, with a door")
     write_file("job/b.dwg", "section")  // It's saved again with no change.
     expect rows(run_command("status job").stdout) == "a.dwg A B revised"
@@ -100,7 +106,7 @@ test "an issue set writes the table and the transmittal, and is logged" with sce
 test "a set has the time of its issue, and its log counts only the sheets that are in it"
     with scenarios {
   with_office(() => {
-    _ = issue_rows()
+    _ = first_rows()
     remove_file("job/a.dwg")
     wait(25h)
     result = run_command("issue job")
@@ -113,7 +119,7 @@ test "a set has the time of its issue, and its log counts only the sheets that a
 
 test "no set is issued if nothing has changed" with scenarios {
   with_office(() => {
-    _ = issue_rows()
+    _ = first_rows()
     expect run_command("issue job")
       == CommandResult { stdout: "Nothing is pending for issue set 2.\n" }
     expect read_file("job/register/transmittal-002.txt") is none
@@ -122,7 +128,7 @@ test "no set is issued if nothing has changed" with scenarios {
 
 test "renamed and deleted sheets are on the transmittal" with scenarios {
   with_office(() => {
-    _ = issue_rows()
+    _ = first_rows()
     for name in ["a.dwg", "b.dwg"] { remove_file("job/{name}") }
     write_file("job/c.dwg", "plan")
     expect issue_rows() == "b.dwg A - deleted; c.dwg A A renamed from a.dwg"
@@ -133,7 +139,7 @@ test "an edit counts wherever it is in a large sheet" with scenarios {
   with_office(() => {
     var drawing = List<u8>.filled(600_000, 'x')
     write_file("job/a.dwg", drawing)
-    _ = issue_rows()
+    _ = first_rows()
     drawing[each(0, 300_000, 599_999)] = 'y'
     write_file("job/a.dwg", drawing)
     expect issue_rows() == "a.dwg A B revised; b.dwg A A unchanged"
@@ -142,7 +148,7 @@ test "an edit counts wherever it is in a large sheet" with scenarios {
 
 test "a sheet's letters go on past Z, through the saved register" with scenarios {
   with_office(() => {
-    _ = issue_rows()
+    _ = first_rows()
     var previous = "A"
     for letters in "B C D E F G H J K L M N P Q R S T U V W X Y Z AA AB".words() {
       write_file("job/a.dwg", "plan {letters}")
@@ -154,7 +160,7 @@ test "a sheet's letters go on past Z, through the saved register" with scenarios
 
 test "a damaged register is refused, and left as it is" with scenarios {
   with_office(() => {
-    _ = issue_rows()
+    _ = first_rows()
     saved = read_file("job/register/register.json") else panic("a set was issued")
     damaged = each(
       "",
@@ -173,7 +179,7 @@ test "a damaged register is refused, and left as it is" with scenarios {
 
 test "a damaged list of moves is refused until it's removed" with scenarios {
   with_office(() => {
-    _ = issue_rows()
+    _ = first_rows()
     rename("a.dwg", "c.dwg")
     write_file("job/register/moves.json", "\{")
     result = run_command(each("issue job", "status job", "watch job"))
@@ -185,7 +191,7 @@ test "a damaged list of moves is refused until it's removed" with scenarios {
 
 test "a lost register doesn't start the letters again" with scenarios {
   with_office(() => {
-    _ = issue_rows()
+    _ = first_rows()
     remove_file("job/register/register.json")
     result = run_command("issue job")
     expect result.exit_code == 1 and result.stderr.contains("missing or out of date")
@@ -195,7 +201,7 @@ test "a lost register doesn't start the letters again" with scenarios {
 
 test "a lost or old register is refused while any later transmittal is left" with scenarios {
   with_office(() => {
-    _ = issue_rows()
+    _ = first_rows()
     backup = read_file("job/register/register.json") else panic("a set was issued")
     for drawing in ["plan, with a door", "plan, with two doors"] {
       write_file("job/a.dwg", drawing)
@@ -220,7 +226,7 @@ test "a lost or old register is refused while any later transmittal is left" wit
 
 test "status and watch refuse a lost or old register too" with scenarios {
   with_office(() => {
-    _ = issue_rows()
+    _ = first_rows()
     backup = read_file("job/register/register.json") else panic("a set was issued")
     write_file("job/a.dwg", "plan, with a door")
     _ = issue_rows()
@@ -235,7 +241,7 @@ test "status and watch refuse a lost or old register too" with scenarios {
 test "a register that's lost under the watcher is reported, and isn't logged as a set"
     with scenarios {
   with_office(() => {
-    _ = issue_rows()
+    _ = first_rows()
     backup = read_file("job/register/register.json") else panic("a set was issued")
     watcher = start_command("watch job")
     wait(1s)
@@ -257,7 +263,7 @@ fn register_files() -> Map<Text, Text?> {
 
 test "two commands at once act as if one ran after the other" with scenarios {
   with_office(() => {
-    _ = issue_rows()
+    _ = first_rows()
     write_file("job/a.dwg", "plan, with a door")
     check_concurrent(each("issue job", "status job"), each("issue job", "status job"), reads: [
       "status job",
@@ -267,7 +273,7 @@ test "two commands at once act as if one ran after the other" with scenarios {
 
 test "a set that has no transmittal is finished before the next one is issued" with scenarios {
   with_office(() => {
-    first = run_command("issue job").stdout
+    first = run_command("issue job --first").stdout
     remove_file("job/register/transmittal-001.txt")
     expect run_command("issue job").stdout == first
 
@@ -283,15 +289,16 @@ test "a set that has no transmittal is finished before the next one is issued" w
 test "whatever fails, a set is issued whole and once" with scenarios {
   set_time_limit(120s)
   with_office(() => {
-    if each(false, true) { _ = issue_rows() }
+    is_first = each(true, false)
+    if not is_first { _ = first_rows() }
     write_file("job/a.dwg", "plan, with a door")
-    check_all_or_nothing("issue job", reads: ["status job"])
+    check_all_or_nothing(issue_command(is_first), reads: ["status job"])
   })
 }
 
 test "an issue waits for a save that's under way" with scenarios {
   with_office(() => {
-    _ = issue_rows()
+    _ = first_rows()
     remove_file("job/a.dwg")  // The drafter's program has moved the old file away.
     process = start_command("issue job")
     for part in ["plan", "plan, with", "plan, with a door"] {
@@ -307,7 +314,7 @@ test "an issue waits for a save that's under way" with scenarios {
 
 test "an issue outwaits four seconds of saves, even if they keep the size" with scenarios {
   with_office(() => {
-    process = start_command("issue job")
+    process = start_command("issue job --first")
     for count in 1000..1014 {
       wait(300ms)
       write_file("job/a.dwg", "{count}")
@@ -322,7 +329,7 @@ test "a sheet that's deleted during an issue is left out, or is reported in the 
     with scenarios {
   with_office(() => {
     set_disk_fault(:slow(100ms))
-    process = start_command("issue job")
+    process = start_command("issue job --first")
     wait(100ms * each(1..30) + 50ms)
     remove_file("job/b.dwg")
     expect process.wait_for_exit(1m) == 0
@@ -336,7 +343,7 @@ test "a sheet that's deleted during an issue is left out, or is reported in the 
 
 test "a sheet that goes or arrives while an issue waits is in that set" with scenarios {
   with_office(() => {
-    _ = issue_rows()
+    _ = first_rows()
     process = start_command("issue job")
     wait(300ms)
     remove_file("job/b.dwg")
@@ -349,7 +356,7 @@ test "a sheet that goes or arrives while an issue waits is in that set" with sce
 
 test "nothing is issued while a sheet keeps changing" with scenarios {
   with_office(() => {
-    process = start_command("issue job")
+    process = start_command("issue job --first")
     for size in 1..30 {
       wait(300ms)
       write_file("job/a.dwg", "x".repeat(size))
@@ -370,7 +377,7 @@ fn marked_rows() -> Text {
 test "the watcher marks and logs sheets as they're saved, put back, issued and deleted"
     with scenarios {
   with_office(() => {
-    _ = issue_rows()
+    _ = first_rows()
     watcher = start_command("watch job")
     expect marked_rows() == ""
     write_file("job/a.dwg", "PLAN")
@@ -403,7 +410,7 @@ test "the watcher marks and logs sheets as they're saved, put back, issued and d
 
 test "the watcher logs a pending sheet again if the reason changes" with scenarios {
   with_office(() => {
-    _ = issue_rows()
+    _ = first_rows()
     write_file("job/a.dwg", "plan, with a door")
     watcher = start_command("watch job")
     wait(1s)
@@ -420,7 +427,7 @@ test "the watcher logs a pending sheet again if the reason changes" with scenari
 test "the watcher finds what was saved before it started, and a second one is refused"
     with scenarios {
   with_office(() => {
-    _ = issue_rows()
+    _ = first_rows()
     write_file("job/a.dwg", "plan, with a door")
     _ = start_command("watch job")
     expect marked_rows() == "a.dwg A B revised"
@@ -431,7 +438,7 @@ test "the watcher finds what was saved before it started, and a second one is re
 
 test "a sheet that's saved without a pause doesn't keep others from being marked" with scenarios {
   with_office(() => {
-    _ = issue_rows()
+    _ = first_rows()
     watcher = start_command("watch job")
     wait(1s)
     remove_file("job/b.dwg")
@@ -446,7 +453,7 @@ test "a sheet that's saved without a pause doesn't keep others from being marked
 
 test "the watcher outlasts a full disk" with scenarios {
   with_office(() => {
-    _ = issue_rows()
+    _ = first_rows()
     watcher = start_command("watch job")
     expect marked_rows() == ""
     remove_file("job/a.dwg")
@@ -466,7 +473,7 @@ fn rename(from: Str, to: Str) {
 test "a sheet that's renamed and edited goes on from its letter, even if the watcher has stopped"
     with scenarios {
   with_office(() => {
-    _ = issue_rows()
+    _ = first_rows()
     watcher = start_command("watch job")
     wait(1s)
     rename("a.dwg", "c.dwg")
@@ -482,7 +489,7 @@ test "a sheet that's renamed and edited goes on from its letter, even if the wat
 
 test "a save that swaps files is an edit, and doesn't lose track of a rename" with scenarios {
   with_office(() => {
-    _ = issue_rows()
+    _ = first_rows()
     _ = start_command("watch job")
     wait(1s)
     rename("b.dwg", "c.dwg")
@@ -500,7 +507,7 @@ test "a save that swaps files is an edit, and doesn't lose track of a rename" wi
 
 test "a renamed sheet that's deleted and written again is still that sheet" with scenarios {
   with_office(() => {
-    _ = issue_rows()
+    _ = first_rows()
     _ = start_command("watch job")
     wait(1s)
     rename("a.dwg", "c.dwg")
@@ -514,7 +521,7 @@ test "a renamed sheet that's deleted and written again is still that sheet" with
 test "a move into a subfolder and another out of it aren't one rename" with scenarios {
   with_office(() => {
     write_file("job/superseded/c.dwg", "roof")
-    _ = issue_rows()
+    _ = first_rows()
     _ = start_command("watch job")
     wait(1s)
     rename("a.dwg", "superseded/a.dwg")
@@ -526,7 +533,7 @@ test "a move into a subfolder and another out of it aren't one rename" with scen
 
 test "a move that was seen before the last set isn't used again" with scenarios {
   with_office(() => {
-    _ = issue_rows()
+    _ = first_rows()
     _ = start_command("watch job")
     wait(1s)
     rename("a.dwg", "c.dwg")
@@ -543,7 +550,7 @@ test "a move that was seen before the last set isn't used again" with scenarios 
 test "a rename that the watcher only sees after the set isn't taken for a later one"
     with scenarios {
   with_office(() => {
-    _ = issue_rows()
+    _ = first_rows()
     watcher = start_command("watch job")
     wait(1s)
     watcher.signal(:stop)
@@ -560,7 +567,7 @@ test "a rename that the watcher only sees after the set isn't taken for a later 
 
 test "a rename at any moment of an issue is followed, in that set or the next" with scenarios {
   with_office(() => {
-    _ = issue_rows()
+    _ = first_rows()
     _ = start_command("watch job")
     write_file("job/b.dwg", "section, with a stair")
     wait(1s)
@@ -583,7 +590,7 @@ test "a rename at any moment of an issue is followed, in that set or the next" w
 
 test "finishing a set doesn't lose the renames that have been saved since" with scenarios {
   with_office(() => {
-    _ = issue_rows()
+    _ = first_rows()
     first = start_command("watch job")
     wait(1s)
     rename("a.dwg", "c.dwg")
@@ -603,7 +610,7 @@ fn set_mode(name: Str, mode: Int) {
 
 test "a sheet that can't be read is reported, and the others are still marked" with scenarios {
   with_office(() => {
-    _ = issue_rows()
+    _ = first_rows()
     set_mode("a.dwg", 0)
     watcher = start_command("watch job")
     wait(1s)
@@ -639,7 +646,7 @@ test "a watcher that's stopped during its first look ends cleanly" with scenario
 test "what's done just before the watcher is stopped is still marked and remembered"
     with scenarios {
   with_office(() => {
-    _ = issue_rows()
+    _ = first_rows()
     watcher = start_command("watch job")
     wait(1s)
     rename("a.dwg", "c.dwg")
@@ -663,7 +670,7 @@ fn keep_watcher_busy() {
 
 test "a rename is followed while the watcher is busy reading another sheet" with scenarios {
   with_office(() => {
-    _ = issue_rows()
+    _ = first_rows()
     _ = start_command("watch job")
     wait(1s)
     keep_watcher_busy()
@@ -701,7 +708,7 @@ fn check_history(steps: [(Step, Bool)], is_list_current: Bool) {
     if step is :issue {
       if pauses { wait(1s) }
       listed = read_file("job/register/pending.txt") else panic("the watcher writes the list")
-      result = run_command("issue job")
+      result = run_command(issue_command(is_first: office.revision_rows().is_empty()))
       expect result.exit_code == 0
       office.receive(result.stdout)
       if pauses and is_list_current { expect rows(listed) == changed_rows(result.stdout) }
@@ -763,7 +770,7 @@ test "however late the watcher sees a history, it saves just the moves since the
       if not office.apply(step) { continue }
       change_files(step)
       if step is :rename(from, to) { expected.follow(register, from.name, to.name) }
-      if step is :issue and not issue_rows().is_empty() {
+      if step is :issue and not issue_rows(is_first: register.set_number == 0).is_empty() {
         register = load_saved().0
         expected = Moves { after_set: register.set_number }
       }

@@ -17,10 +17,10 @@ expect_row out 'a.dwg - A new'
 
 # A sheet that's open for writing holds up the issue.
 exec 3>> job/a.dwg
-if "$PROGRAM" issue job > out 2> err 3>&-; then echo "a half-saved sheet was issued"; exit 1; fi
+if "$PROGRAM" issue job --first > out 2> err 3>&-; then echo "a half-saved sheet was issued"; exit 1; fi
 grep -q 'a.dwg" is still being saved' err
 exec 3>&-
-"$PROGRAM" issue job > out
+"$PROGRAM" issue job --first > out
 expect_row job/register/transmittal-001.txt 'a.dwg - A new'
 
 # An edit counts even if it keeps the size and the time, and a new time alone doesn't.

@@ -21,7 +21,7 @@ pending=job/register/pending.txt
 mkdir job
 for number in $(seq 20000); do echo "sheet $number" > "job/S-$number.dwg"; done
 head -c 200000000 /dev/zero > job/site.dwg
-"$PROGRAM" issue job > out
+"$PROGRAM" issue job --first > out
 expect_count out ' new$' 20001
 
 "$PROGRAM" watch job 2> log &
@@ -76,7 +76,7 @@ expect_count log 'sheet left pending' 19999
 # A rename that's made just before the terminal closes is still remembered.
 mkdir small
 echo plan > small/a.dwg
-"$PROGRAM" issue small > out
+"$PROGRAM" issue small --first > out
 "$PROGRAM" watch small 2> log &
 watcher=$!
 await_row small/register/pending.txt 'Nothing is pending for issue set 2.'
@@ -91,7 +91,7 @@ expect_count out 'revised, renamed from a.dwg' 1
 # So are thousands, whose events take several reads, even if a huge file then uses up the last look.
 mkdir batch
 for number in $(seq 2000); do echo "sheet $number" > "batch/S-$number.dwg"; done
-"$PROGRAM" issue batch > out
+"$PROGRAM" issue batch --first > out
 "$PROGRAM" watch batch 2> log &
 watcher=$!
 await_row batch/register/pending.txt 'Nothing is pending for issue set 2.'
