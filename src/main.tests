@@ -171,7 +171,7 @@ test "a damaged register is refused, and left as it is" with scenarios {
       `{"issued_at": "2027-01-07T08:00:00Z", "register": {"set_number": 1}}`,
     )
     write_file("job/register/register.json", damaged)
-    result = run_command(each("issue job", "status job", "watch job"))
+    result = run_command(each("issue job", "issue job --first", "status job", "watch job"))
     expect result.exit_code == 1 and result.stderr.contains("is damaged")
     expect read_file("job/register/register.json") == damaged
   })
@@ -193,9 +193,81 @@ test "a lost register doesn't start the letters again" with scenarios {
   with_office(() => {
     _ = first_rows()
     remove_file("job/register/register.json")
-    result = run_command("issue job")
+    result = run_command(each("issue job", "issue job --first"))
     expect result.exit_code == 1 and result.stderr.contains("missing or out of date")
     expect read_file("job/register/register.json") is none
+  })
+}
+
+fn has_file(path: Str) -> Bool {
+  main_host()
+    .run_function(() => io.Folder.open_to_read("job").exists(path) catch e { panic("{e}") })
+}
+
+test "a job whose whole register folder is lost doesn't start again" with scenarios {
+  with_office(() => {
+    _ = first_rows()
+    write_file("job/a.dwg", "plan, with a door")
+    expect issue_rows() == "a.dwg A B revised; b.dwg A A unchanged"
+    main_host().run_function(() => io.remove_tree("job/register") catch e { panic("{e}") })
+    write_file("job/a.dwg", "plan, with a window")
+    expect run_command("issue job") == CommandResult {
+      exit_code: 1,
+      stderr: "sheet-register: \"job/register/register.json\" is missing: "
+        + "put back the backup, or use --first if this is a new job\n",
+    }
+
+    expect not has_file("register")
+  })
+}
+
+test "the watcher works before the first set, but doesn't start the job" with scenarios {
+  with_office(() => {
+    _ = start_command("watch job")
+    expect marked_rows() == "a.dwg - A new; b.dwg - A new"
+    before = register_files()
+    result = run_command("issue job")
+    expect result.exit_code == 1 and result.stdout == "" and result.stderr.contains("--first")
+    expect register_files() == before
+    expect first_rows() == "a.dwg - A new; b.dwg - A new"
+  })
+}
+
+test "a job can't be started twice, even if there's something to issue or to finish"
+    with scenarios {
+  with_office(() => {
+    _ = first_rows()
+    write_file("job/a.dwg", each("plan", "plan and door"))
+    if each(false, true) { remove_file("job/register/transmittal-001.txt") }
+    if each(false, true) { remove_file("job/register/revisions.csv") }
+    before = register_files()
+    expect run_command("issue job --first") == CommandResult {
+      exit_code: 1,
+      stderr: "sheet-register: the job has already been started, so leave out --first\n",
+    }
+
+    expect register_files() == before
+  })
+}
+
+test "of two controllers who start a job at once, one is refused" with scenarios {
+  with_office(() => {
+    one = start_command("issue job --first")
+    wait(each(0s, 300ms))
+    other = start_command("issue job --first")
+    codes = (one.wait_for_exit(1m), other.wait_for_exit(1m))
+    expect codes == (0, 1) or codes == (1, 0)
+    expect read_file("job/register/transmittal-001.txt") == one.stdout() + other.stdout()
+    expect (one.stderr() + other.stderr()).contains("already been started")
+  })
+}
+
+test "a job with no sheets isn't started" with scenarios {
+  with_office(() => {
+    for name in ["a.dwg", "b.dwg"] { remove_file("job/{name}") }
+    expect run_command("issue job --first")
+      == CommandResult { stdout: "Nothing is pending for issue set 1.\n" }
+    expect run_command("issue job").exit_code == 1 and register_files().is_empty()
   })
 }
 
@@ -214,7 +286,7 @@ test "a lost or old register is refused while any later transmittal is left" wit
     if each(false, true) { write_file("job/register/register.json", backup) }
     write_file("job/a.dwg", each("plan", "another plan"))
     before = register_files()
-    expect run_command("issue job") == CommandResult {
+    expect run_command(each("issue job", "issue job --first")) == CommandResult {
       exit_code: 1,
       stderr: "sheet-register: \"job/register/transmittal-003.txt\" already exists, "
         + "so the register is missing or out of date\n",
