@@ -47,6 +47,16 @@ spec fn is_next_set(saved: Register, latest: IssueSet?) -> Bool {
     and identical(moves, seen)
 }
 
+// A set numbered 1 is only made when the command line asks for it, and no other set is made then.
+// With --first, not even the loaded set is saved again.
+claim before records.save_register(_, set) {
+  last cli.read<Command> returned command
+    and command is :issue(_, options)
+    and last records.latest_set returned latest
+    and options.first == (latest is none)
+    and (Register.next_set never called or options.first == (set.register.set_number == 1))
+}
+
 // No transmittal is even composed until the register that it describes has been saved.
 claim before reports.transmittal(register, _) {
   last records.save_register(_, set) returned _ and identical(set.register, register)
