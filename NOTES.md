@@ -11,10 +11,6 @@
     restored, going on from its own last letter.
   - So renumbering A-102 to A-103 and then A-101 to A-102, with no edits, issues A-101 as deleted,
     A-102 as revised and A-103 as new, at A. Should renames that the watcher saw come first?
-- **Should `issue` start a register by itself?** It does when it finds no register and no
-  transmittal. So if all of FOLDER/register is lost, every sheet starts again at A, and a backup
-  that's put back without the later transmittals reuses their letters. A separate command to start a
-  job would stop the first. Only a record kept outside the folder would stop the second.
 - **Are A-101.dwg and A-101.DWG one sheet?** They're two, as on Linux. A sheet that's edited and
   comes back in another case starts again at A, though builders on Windows file it over the old one.
 - **How far should the watcher follow a sheet that's also edited?** Only from one sheet's name
@@ -34,6 +30,7 @@
 4. A sheet that's renamed or deleted is reported, and never silently dropped.
 5. A builder never gets two different drawings under the same name and letter.
 6. The register file is fully written before the transmittal is produced.
+7. A set numbered 1 is only ever made when the user asks for it by `--first`.
 
 ## Other rules that a user would notice
 - A sheet is a regular file directly in the folder. Subfolders and links aren't sheets, so moving a
@@ -59,6 +56,10 @@
 - A damaged register.json or moves.json stops `issue` and `status`, and keeps the watcher from
   starting. Removing moves.json only forgets the renames that the watcher has seen since the last set.
 - If the latest set has no transmittal, as after a crash, `issue` first writes and prints that one.
+  That goes for set 1 too: once its register is saved, `--first` is refused, and `issue` finishes it.
+- `issue --first` on a folder with no sheets makes no set, so the job still needs `--first`.
+- A register that's damaged, or shown to be lost or old, is refused as that, with or without
+  `--first`.
 - A transmittal is never overwritten. If FOLDER/register has one for any later set than the
   register's, the register must be lost or old, and it's refused as a damaged one is. That's the
   only way that `issue` and `status` can tell, so leave the latest transmittal there.

@@ -1,4 +1,5 @@
 // The issue command.
+import error
 import io
 import logging
 import ./records { IssueSet }
@@ -6,7 +7,7 @@ import ./register { Register }
 import ./reports
 import ./sheets
 
-pub fn issue(top: Path) {
+pub fn issue(top: Path, is_first: Bool) {
   // It works out one set, from what it reads once it has the lock.
   claim Register.next_set.calls.size <= 1
   claim before records.latest_set(_) { io.Folder.lock(shared: false) returned _ }
@@ -20,11 +21,17 @@ pub fn issue(top: Path) {
   }
 
   folder = io.Folder.open_to_read(top)
-  store = records.open(top)
+  if not is_first and not folder.exists(records.folder_name) { fail not_started(folder) }
+  store = records.open(top)  // This makes the folder if it's missing.
 
   // The sheets are read under the lock too, or an older reading could be issued after a newer one.
   _lock = store.lock()
   latest = records.latest_set(folder)
+  if latest is none and not is_first { fail not_started(folder) }
+  if latest is not none and is_first {
+    fail error.other("the job has already been started, so leave out --first")
+  }
+
   register = latest?.register else Register {}
   was_unfinished = latest is some(set) and finish(store, set)
 
@@ -37,6 +44,12 @@ pub fn issue(top: Path) {
   }
 
   publish(store, IssueSet { issued_at: Clock.now(), register: next })
+}
+
+// A job that has lost its register looks just like a new one, so only the user can say which it is.
+fn not_started(folder: io.Folder) -> error.Error {
+  path = folder.name_of(records.register_path)
+  error.other("{path} is missing: put back the backup, or use --first if this is a new job")
 }
 
 // Completes a set whose run stopped after saving the register. Returns whether that was needed.

@@ -19,7 +19,7 @@ fn is_register_saved() -> Bool {
 }
 
 test "the register is fully written before the transmittal is begun or printed" {
-  issue("job")
+  issue("job", is_first: true)
   expect Disk.draft(name: "transmittal-001.txt") called and Stdout.write_unbuffered called
   expect before Disk.draft(_, name, _, _) {
     if name == "transmittal-001.txt" { is_register_saved() }
@@ -30,13 +30,13 @@ test "the register is fully written before the transmittal is begun or printed" 
 
 test "there's no transmittal if the register can't be written" {
   Disk.publish.answer_next(:failed(each(:full, :other)))
-  expect issue("job") fails io.Error { path: "job/register/register.json", .. }
+  expect issue("job", is_first: true) fails io.Error { path: "job/register/register.json", .. }
   expect io.list_names("job/register") == [] and Stdout.out.is_empty() and Log.lines.is_empty()
 }
 
 test "a sheet that can't be read stops the issue, and isn't taken as deleted" {
-  issue("job")
+  issue("job", is_first: true)
   file_details.chmod("job/a.dwg", 0)
-  expect issue("job") fails io.Error { path: "job/a.dwg", reason: :denied, .. }
+  expect issue("job", is_first: false) fails io.Error { path: "job/a.dwg", reason: :denied, .. }
   expect not io.exists("job/register/transmittal-002.txt")
 }

@@ -111,7 +111,7 @@ fn run(command: Command) {
     :watch(folder) =>
       _ = sockets.until_signal([:int, :term, :hup], 5s, () => watching.watch(folder.path()))
     :status(folder) => status(folder.path())
-    :issue(folder, _) => issuing.issue(folder.path())
+    :issue(folder, options) => issuing.issue(folder.path(), is_first: options.first)
   }
 }
 

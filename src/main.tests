@@ -361,10 +361,25 @@ test "a set that has no transmittal is finished before the next one is issued" w
 test "whatever fails, a set is issued whole and once" with scenarios {
   set_time_limit(120s)
   with_office(() => {
-    is_first = each(true, false)
-    if not is_first { _ = first_rows() }
+    _ = first_rows()
     write_file("job/a.dwg", "plan, with a door")
-    check_all_or_nothing(issue_command(is_first), reads: ["status job"])
+    check_all_or_nothing("issue job", reads: ["status job"])
+  })
+}
+
+// Runs main for a controller who does as it says, and leaves out --first once there's a register.
+fn main_as_advised() -> u8 {
+  is_started = io.exists("job/register/register.json") catch _ { return 1 }
+  if not is_started or not Env.args().any(arg => "{arg}" == "--first") { return main() }
+  issuing.issue("job", is_first: false) catch e { return io.report(1, "{e}") }
+  0
+}
+
+test "whatever fails, the first set is issued whole and once" with scenarios {
+  set_time_limit(120s)
+  files: List<(Str, [u8])> = [("job/a.dwg", "plan, with a door"), ("job/b.dwg", "section")]
+  scenarios.run(main_as_advised, autostart: false, files: files, () => {
+    check_all_or_nothing("issue job --first", reads: ["status job"])
   })
 }
 
