@@ -310,6 +310,57 @@ test "status and watch refuse a lost or old register too" with scenarios {
   })
 }
 
+const commands: List<Text> = ["issue job", "issue job --first", "status job", "watch job"]
+
+test "a lost or old register is refused while the revision table shows a later set" with scenarios {
+  with_office(() => {
+    _ = first_rows()
+    backup = read_file("job/register/register.json") else panic("a set was issued")
+    write_file("job/a.dwg", "plan and door")
+    _ = issue_rows()
+    remove_file("job/register/transmittal-002.txt")
+    if each(true, false) {
+      write_file("job/register/register.json", backup)
+    } else {
+      for name in ["register.json", "transmittal-001.txt"] { remove_file("job/register/{name}") }
+    }
+
+    write_file("job/a.dwg", "plan and window")
+    before = register_files()
+    process = start_command(each(commands))
+    expect process.wait_for_exit(1s) == 1 and process.stdout() == ""
+    expect process.stderr()
+      == "sheet-register: \"job/register/revisions.csv\" has a revision "
+        + "from set 2, so the register is missing or out of date\n"
+    expect before.all((name, text) => read_file("job/register/{name}") == text)
+    expect not has_file("register/transmittal-002.txt")
+  })
+}
+
+test "a row of the revision table that can't be understood stops nothing" with scenarios {
+  with_office(() => {
+    _ = first_rows()
+    write_file(
+      "job/register/revisions.csv",
+      each(
+        "Sheet,Revision,Since set,Status\na.dwg,A,1,current\n"
+          + "Checked on site,,next week,\nPrinted 7 January\n",
+        "Sheet;Revision;Since set;Status\nDetails 1,2,3,4.dwg;A;1;current\n",
+        "Sheet,Revision,Copies,Since set,Status\na.dwg,A,12,1,current\n",
+        "\"Sheet,Revision",
+        "",
+      ),
+    )
+
+    write_file("job/a.dwg", "plan and door")
+    expect run_command("status job") == CommandResult {
+      stdout: "Pending for issue set 2\n\nSheet  Old  New  Change\na.dwg  A    B    revised\n",
+    }
+
+    expect issue_rows() == "a.dwg A B revised; b.dwg A A unchanged"
+  })
+}
+
 test "a register that's lost under the watcher is reported, and isn't logged as a set"
     with scenarios {
   with_office(() => {
