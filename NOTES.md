@@ -1,6 +1,10 @@
 # Notes
 
 ## Open questions
+- **Should the revision table also show a set that gave no new letter?** A set of only renames and
+  deletions has no "Since set" of its own. If its transmittal is filed elsewhere and the register
+  before it is put back, nothing is refused, and a renamed sheet that's then edited goes out as new,
+  at A. A row with the table's own set number would stop that, but changes a file that people read.
 - **Does a letter belong to the drawing or to its file name?** SPEC.md doesn't say, and the two part
   ways when a file takes a name that has been issued before. Builders file sheets by name, so the
   name wins:
@@ -31,6 +35,8 @@
 5. A builder never gets two different drawings under the same name and letter.
 6. The register file is fully written before the transmittal is produced.
 7. A set numbered 1 is only ever made when the user asks for it by `--first`.
+8. No set is issued from a register that a transmittal or the revision table beside it shows to be
+   old.
 
 ## Other rules that a user would notice
 - A sheet is a regular file directly in the folder. Subfolders and links aren't sheets, so moving a
@@ -61,8 +67,11 @@
 - A register that's damaged, or shown to be lost or old, is refused as that, with or without
   `--first`.
 - A transmittal is never overwritten. If FOLDER/register has one for any later set than the
-  register's, the register must be lost or old, and it's refused as a damaged one is. That's the
-  only way that `issue` and `status` can tell, so leave the latest transmittal there.
+  register's, the register must be lost or old, and it's refused as a damaged one is.
+- So it is if a row of revisions.csv has a later "Since set", which is 0 with no register. That's a
+  whole number in the column with that heading, between commas. If the heading is gone, a row counts
+  only if it has the program's four cells. Any other row stops nothing, but a revisions.csv that
+  can't be read at all stops every command.
 - If the register is damaged or goes back to an earlier set while the watcher runs, it logs an error
   at each look, and leaves pending.txt as it is.
 - In the reports, a name's control characters, and its bytes that aren't UTF-8, are written as

@@ -337,6 +337,32 @@ test "a lost or old register is refused while the revision table shows a later s
   })
 }
 
+test "a revision table that can't be read isn't taken for a missing one" with scenarios {
+  with_office(() => {
+    _ = first_rows()
+    main_host().run_function(() => file_details.chmod("job/register/revisions.csv", 0) catch e {
+      panic("{e}")
+    })
+
+    result = run_command(each(commands))
+    expect result.exit_code == 1 and result.stderr.contains("revisions.csv")
+  })
+}
+
+test "a set that's issued at any moment of a status doesn't make the register look old"
+    with scenarios {
+  with_office(() => {
+    _ = first_rows()
+    write_file("job/a.dwg", "plan and door")
+    process = start_command("status job")
+    wait(1ms * each(0..20))
+    process.signal(:stop)
+    _ = issue_rows()
+    process.signal(:cont)
+    expect process.wait_for_exit(1m) == 0
+  })
+}
+
 test "a row of the revision table that can't be understood stops nothing" with scenarios {
   with_office(() => {
     _ = first_rows()

@@ -11,6 +11,7 @@ const register_name = "register.json"
 pub const register_path: Text = "{folder_name}/{register_name}"
 const moves_name = "moves.json"
 const table_name = "revisions.csv"
+const table_path: Text = "{folder_name}/{table_name}"
 
 // What the register file holds. It has all that the set's table and transmittal are made from.
 pub data IssueSet { issued_at: Moment, register: Register }
@@ -43,8 +44,20 @@ pub fn latest_set(sheets: io.Folder) -> IssueSet? {
       }
   }
 
-  // The listing comes first, or a set that's issued in between would make the register look old.
+  // Nor from one that's older than a row of the revision table.
+  claim if succeeds {
+    (any io.Folder.read(_, path, _) failed e { path == table_path and e.reason is :missing })
+      or any io.Folder.read(_, path, _) returned saved {
+        path == table_path and any reports.sets_in_table(parsed) returned numbers {
+          parsed == saved
+            and every number in numbers { number <= (result?.register.set_number else 0) }
+        }
+      }
+  }
+
+  // The register is read last, or a set that's issued in between would make it look old.
   names = sheets.list_names(folder_name) catch io.Error { reason: :missing, .. } { [] }
+  revisions = sheets.read(table_path) catch io.Error { reason: :missing, .. } { [] }
   latest = load<IssueSet>(sheets, register_path)
 
   // Every set has a number and a sheet. If either field is left out, it reads as an empty
@@ -61,6 +74,14 @@ pub fn latest_set(sheets: io.Folder) -> IssueSet? {
   if names.first_where(name => (transmittal_number(name) else 0) > set_number) is some(later) {
     path = sheets.name_of("{folder_name}/{later}")
     fail error.other("{path} already exists, so the register is missing or out of date")
+  }
+
+  // So does the revision table, if they all have been.
+  if reports.sets_in_table(revisions).max() is some(later) and later > set_number {
+    path = sheets.name_of(table_path)
+    fail error.other(
+      "{path} has a revision from set {later}, so the register is missing or out of date"
+    )
   }
 
   latest
