@@ -40,7 +40,8 @@ test "none of the names that NOTES.md lists is a sheet, in either case" with sce
     _ = start_command("watch job")
     wait(1s)
     names = ".a.dwg ~a.dwg Thumbs.db desktop.ini plot.log a.dwg~ "
-      + "a.bak a.tmp a.swp a.lck a.dwl a.dwl2 a.sv$ a.ac$"
+      + "a.bak a.tmp a.swp a.lck a.dwl a.dwl2 a.sv$ a.ac$ "
+      + "a.skb a.bpn a.0001.rvt a.0012.rfa"
     for name in names.words() {
       for spelling in [name.lower_ascii(), name.upper_ascii()] { write_file("job/{spelling}", "x") }
     }
@@ -56,6 +57,58 @@ test "a name that's only like an ignored one is a sheet" with scenarios {
     name = each("a~1.dwg", "a.tmp.dwg", "a.dwl3", "bak", "site-plot.log", "plot.log.pdf", "a.ini")
     write_file("job/{name}", "x")
     expect rows(run_command("status job").stdout) == "{name} - A new"
+  })
+}
+
+// Leaves the files of a set that had these sheets, each with the contents "plan\n".
+fn write_set(names: [Text], set_number: Int = 1) {
+  digest = "1b4025dc7b8d27cf38df85e77b20ed44a00851a2c28b338560560d85deded8e3"
+  sheet = `{"version": {"revision": "A", "digest": "DIGEST", "first_set": 1}, `.replace(
+    "DIGEST",
+    digest,
+  ) + `"old_revision": null, "event": "added"}`
+  entries = names.map(name => "\"{name}\": {sheet}").join(", ")
+  write_file(
+    "job/register/register.json",
+    `{"issued_at": "2027-01-04T09:30:00Z", "register": `
+      + "\{\"set_number\": {set_number}, \"sheets\": \{{entries}}}}",
+  )
+  write_file("job/register/transmittal-001.txt", "Transmittal for issue set 1\n")
+  for name in ["a.dwg", "b.dwg"] { remove_file("job/{name}") }
+}
+
+test "backups aren't sheets, and one that was issued is reported as deleted, once" with scenarios {
+  with_office(() => {
+    write_set(["A-101.rvt", "Site.skb"])
+    write_file("job/A-101.0001.rvt", "plan\n")
+    names = "A-101.rvt Door.0012.RFA Plan.BPN Site.skb A.102.rvt A.10003.rvt A.1004.dwg"
+    for name in names.words() { write_file("job/{name}", name) }
+    expect run_command("status job") == CommandResult {
+      stdout: """
+        Pending for issue set 2
+
+        Sheet        Old  New  Change
+        A-101.rvt    A    B    revised
+        A.10003.rvt  -    A    new
+        A.1004.dwg   -    A    new
+        A.102.rvt    -    A    new
+        Site.skb     A    -    deleted
+
+        """,
+    }
+
+    expect issue_rows().ends_with("A.102.rvt - A new; Site.skb A - deleted")
+    write_file("job/A-101.rvt", "plan and window")
+    expect issue_rows().ends_with("A.102.rvt A A unchanged")
+  })
+}
+
+test "a backup that was issued doesn't pass for the old name of a sheet that's like it"
+    with scenarios {
+  with_office(() => {
+    write_set(["Site.skb", "Site.skp"])
+    for name in ["Site.skb", "Yard.skp"] { write_file("job/{name}", "plan\n") }
+    expect issue_rows() == "Site.skb A - deleted; Yard.skp A A renamed from Site.skp"
   })
 }
 
