@@ -3,6 +3,7 @@ part register_rules
 
 import ./renames { Moves, Renames }
 import ./revision { Revision }
+import ./sheets { is_sheet_name }
 
 // A hash of a sheet's contents.
 pub type Digest = Text
@@ -79,6 +80,11 @@ pub fn Register.next_set(self, contents: Contents, moves: Moves = Moves {}) -> R
 
   claim every name, sheet in result.sheets {
     if sheet.event is :renamed_from(from) { result.sheets.get(from)?.event == :renamed_to(name) }
+  }
+
+  // A backup that was once issued hands its letters to no sheet.
+  claim every name, sheet in result.sheets {
+    if sheet.event is :renamed_to(_) { is_sheet_name(name) }
   }
 
   // It was seen to move there, or has the same contents.
