@@ -21,8 +21,6 @@
   straight to another. It's issued as deleted and new if it goes by way of an ignored name or a
   subfolder. So is a renamed sheet whose program saves it by moving it to a backup name that isn't
   ignored, and if that backup stays, the backup carries on the letters.
-- **Which other files aren't sheets?** The list below is AutoCAD's and the desktop's. Backups such
-  as .skb, .bpn and .0001.rvt are issued as sheets, and a link to a drawing is passed over silently.
 - **What letter does a new sheet get?** A, in the first set that includes it.
 
 ## Rules that must always hold
@@ -42,7 +40,9 @@
 - A sheet is a regular file directly in the folder. Subfolders and links aren't sheets, so moving a
   sheet into a subfolder counts as deleting it.
 - Names that start with `.` or `~` aren't sheets. Nor, in any case, are Thumbs.db, desktop.ini,
-  plot.log, or names that end in `~`, .bak, .tmp, .swp, .lck, .dwl, .dwl2, .sv$ or .ac$.
+  plot.log, or names that end in `~`, .bak, .tmp, .swp, .lck, .dwl, .dwl2, .sv$, .ac$, .skb or .bpn,
+  or in a dot, exactly four digits, and .rvt or .rfa. If the last set had such a name, it's reported
+  as deleted, once, and never as renamed.
 - Only the bytes count. A sheet that's saved unchanged, or put back as it was issued, isn't pending.
 - A deleted sheet is reported in one set. If its name comes back, it's "restored", and goes on from
   its last letter.

@@ -130,8 +130,12 @@ fn Register.next_sheet(self, name: Str, contents: Contents, pairs: Renames) -> S
 
 // Whether the file at `new_name` may carry on the letters of the sheet that was at `old_name`.
 pub fn Register.may_rename(self, contents: Contents, old_name: Str, new_name: Str) -> Bool {
-  // When one name has left the set and another has joined it, only a reused letter stops a rename.
-  claim if @is_in_set(old_name) and not contents.has(old_name) and not @is_in_set(new_name) {
+  // When a sheet's name has left the set and another has joined it, only a reused letter stops a
+  // rename.
+  claim if is_sheet_name(old_name)
+      and @is_in_set(old_name)
+      and not contents.has(old_name)
+      and not @is_in_set(new_name) {
     every carried: Sheet {
       if contents.get(new_name) == carried.version.digest
           and is_lettered_after(carried, @sheets.get(old_name)) {
@@ -146,6 +150,9 @@ pub fn Register.may_rename(self, contents: Contents, old_name: Str, new_name: St
   sheet = @sheets.get(old_name) else return false
   digest = contents.get(new_name) else return false
   if not sheet.is_in_set() or contents.has(old_name) { return false }
+
+  // An older set may have a backup in it, which often has the same contents as a real sheet.
+  if not is_sheet_name(old_name) { return false }
 
   // Builders may hold prints under the new name already, so it mustn't reuse one of their letters.
   earlier = @sheets.get(new_name) else return true

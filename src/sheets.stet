@@ -12,7 +12,7 @@ const max_tries = 10
 
 // The backups, locks and unfinished saves that CAD programs and desktops leave beside a drawing.
 const ignored_endings: List<Text> = [
-  "~", ".bak", ".tmp", ".swp", ".lck", ".dwl", ".dwl2", ".sv$", ".ac$",
+  "~", ".bak", ".tmp", ".swp", ".lck", ".dwl", ".dwl2", ".sv$", ".ac$", ".skb", ".bpn",
 ]
 
 const ignored_names: List<Text> = ["thumbs.db", "desktop.ini", "plot.log"]
@@ -22,7 +22,15 @@ pub fn is_sheet_name(name: Str) -> Bool {
   not (name.starts_with(".")
     or name.starts_with("~")
     or ignored_names.has(lower)
-    or ignored_endings.any(ending => lower.ends_with(ending)))
+    or ignored_endings.any(ending => lower.ends_with(ending))
+    or is_numbered_backup(lower))
+}
+
+// Revit keeps the earlier saves of a.rvt as a.0001.rvt, a.0002.rvt and so on.
+fn is_numbered_backup(name: Str) -> Bool {
+  (stem, some("rvt" | "rfa")) = name.cut_last('.') else return false
+  (_, some(number)) = stem.cut_last('.') else return false
+  number.size == 4 and number.bytes.all(byte => byte.is_digit())
 }
 
 // Remembers what it has read, so that the next scan reads only the files that have changed.
