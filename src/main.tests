@@ -112,6 +112,39 @@ test "a backup that was issued doesn't pass for the old name of a sheet that's l
   })
 }
 
+fn link(name: Str, target: Str) {
+  main_host()
+    .run_function(
+      () => file_details.make_symlink_below(io.Folder.open_to_edit("job"), name, target) catch e {
+        panic("{e}")
+      }
+    )
+}
+
+fn link_warning(name: Str) -> Text {
+  "warn: a link isn't a sheet, so it's left out link=\"{name}\"\n"
+}
+
+test "a linked drawing is left out with one warning, however long the issue waits" with scenarios {
+  with_office(() => {
+    link("S-201.dwg", target: "a.dwg")
+    process = start_command("issue job --first")
+    for drawing in ["plan, with", "plan, with a door"] {
+      wait(400ms)
+      write_file("job/a.dwg", drawing)
+    }
+
+    expect process.wait_for_exit(1m) == 0
+    expect rows(process.stdout()) == "a.dwg - A new; b.dwg - A new"
+    expect process.stderr()
+      == link_warning("S-201.dwg") + "info: set issued set=1 sheets=2 new_revisions=2\n"
+    expect run_command(each("status job", "issue job")) == CommandResult {
+      stdout: "Nothing is pending for issue set 2.\n",
+      stderr: link_warning("S-201.dwg"),
+    }
+  })
+}
+
 test "a wrong folder or command is refused" with scenarios {
   with_office(() => {
     expect run_command(each("status jbo", "issue jbo", "issue jbo --first", "watch jbo"))
