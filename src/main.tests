@@ -145,6 +145,45 @@ test "a linked drawing is left out with one warning, however long the issue wait
   })
 }
 
+type Kind = file | folder | link_to_file | link_to_folder | broken_link
+
+table Candidate | file_name: Str | is_sheet_name: Bool {
+  drawing       | "c.dwg"        | true
+  model         | "d.rvt"        | true
+  bare          | "e"            | true
+  backup        | "d.0001.rvt"   | false
+  hidden        | ".f.dwg"       | false
+}
+
+test "whatever could be taken for a sheet is either listed or warned of, once" (
+  drawn: List<(Candidate, Kind)>,
+  is_issue: Bool,
+) with scenarios {
+  with_office(() => {
+    _ = first_rows()
+    kinds = Map.of_pairs(drawn)
+    var listed = List<Text>(), warnings = ""
+    for candidate in Candidate.all {
+      kind = kinds.get(candidate) else continue
+      name = candidate.file_name
+      match kind {
+        :file => write_file("job/{name}", name)
+        :folder => write_file("job/{name}/a.dwg", name)
+        :link_to_file => link(name, target: "a.dwg")
+        :link_to_folder => link(name, target: "register")
+        :broken_link => link(name, target: "gone.dwg")
+      }
+
+      if not candidate.is_sheet_name or kind is :folder { continue }
+      if kind is :file { listed.push("{name} - A new") } else { warnings.add(link_warning(name)) }
+    }
+
+    result = run_command(if is_issue { "issue job" } else { "status job" })
+    expect result.exit_code == 0 and changed_rows(result.stdout) == listed.join("; ")
+    expect result.stderr.cut_text("info: set issued").0 == warnings
+  })
+}
+
 test "a wrong folder or command is refused" with scenarios {
   with_office(() => {
     expect run_command(each("status jbo", "issue jbo", "issue jbo --first", "watch jbo"))
