@@ -39,6 +39,8 @@
 ## Other rules that a user would notice
 - A sheet is a regular file directly in the folder. Subfolders and links aren't sheets, so moving a
   sheet into a subfolder counts as deleting it.
+- `status` and `issue` warn once of each symbolic link whose name could be a sheet's, wherever it
+  leads. The watcher doesn't.
 - Names that start with `.` or `~` aren't sheets. Nor, in any case, are Thumbs.db, desktop.ini,
   plot.log, or names that end in `~`, .bak, .tmp, .swp, .lck, .dwl, .dwl2, .sv$, .ac$, .skb or .bpn,
   or in a dot, exactly four digits, and .rvt or .rfa. If the last set had such a name, it's reported

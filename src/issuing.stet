@@ -38,6 +38,7 @@ pub fn issue(top: Path, is_first: Bool) {
   // The moves are read second, which gives the watcher time to save the last of them.
   contents = sheets.read_settled(folder)
   next = register.next_set(contents, records.load_moves(folder, register))
+  sheets.warn_of_links(folder)
   if not next.has_changes() {
     if not was_unfinished { io.write_stdout(reports.pending(next)) }
     return

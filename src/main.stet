@@ -102,6 +102,7 @@ fn status(top: Path) {
   var scanner = sheets.Scanner.new()
   register = records.load_register(folder)
   contents = scanner.scan(folder).whole_contents()
+  sheets.warn_of_links(folder)
   next = register.next_set(contents, records.load_moves(folder, register))
   io.write_stdout(reports.pending(next))
 }

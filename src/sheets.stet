@@ -2,6 +2,7 @@
 import codec
 import error
 import io
+import logging
 import sha256
 import tasks
 import ./register { Contents, Digest }
@@ -103,6 +104,15 @@ fn Scanner.unsettled_sheet(self, folder: io.Folder) -> Text? {
 
 fn list_sheets(folder: io.Folder) -> List<io.Entry> {
   folder.list().filter(entry => entry.stat.kind is :file and is_sheet_name(entry.name))
+}
+
+// A link is no sheet, but whoever put it there may think that it goes out with the set.
+pub fn warn_of_links(folder: io.Folder) {
+  for entry in folder.list() {
+    if entry.stat.kind is :link and is_sheet_name(entry.name) {
+      logging.warn("a link isn't a sheet, so it's left out", [("link", "{entry.name}")])
+    }
+  }
 }
 
 fn digest_of(folder: io.Folder, name: Str) -> Digest {

@@ -11,9 +11,11 @@ mkdir job
 echo plan > job/a.dwg
 mkfifo job/pipe.dwg
 ln -s a.dwg job/link.dwg
-"$PROGRAM" status job > out
+"$PROGRAM" status job > out 2> err
 expect_row out 'a.dwg - A new'
 [ "$(grep -c dwg out)" = 1 ]
+[ "$(grep -c dwg err)" = 1 ]
+grep -q 'link="link.dwg"' err
 
 # A sheet that's open for writing holds up the issue.
 exec 3>> job/a.dwg
