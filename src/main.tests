@@ -560,6 +560,28 @@ test "a set that has no transmittal is finished before the next one is issued" w
   })
 }
 
+test "a deleted revision table is written again, even if nothing is pending" with scenarios {
+  with_office(() => {
+    _ = first_rows()
+    write_file("job/a.dwg", "plan, with a door")
+    _ = issue_rows()
+    before = register_files()
+    remove_file("job/register/revisions.csv")
+    expect run_command("status job").exit_code == 0 and not has_file("register/revisions.csv")
+    expect run_command("issue job")
+      == CommandResult { stdout: "Nothing is pending for issue set 3.\n" }
+    expect register_files() == before
+  })
+}
+
+test "a revision table that has been annotated is left until the next set" with scenarios {
+  with_office(() => {
+    _ = first_rows()
+    write_file("job/register/revisions.csv", "Printed 7 January\n")
+    expect issue_rows() == "" and read_file("job/register/revisions.csv") == "Printed 7 January\n"
+  })
+}
+
 test "whatever fails, a set is issued whole and once" with scenarios {
   set_time_limit(120s)
   with_office(() => {
