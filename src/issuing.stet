@@ -20,6 +20,13 @@ pub fn issue(top: Path, is_first: Bool) {
         or (last records.publish(_, set) returned _ and identical(set.register, next)))
   }
 
+  // Nor without leaving a revision table, unless the job still has no set.
+  claim if succeeds {
+    records.save_table returned _
+      or (any io.Folder.exists(_, name) returned true { name == "revisions.csv" })
+      or (last records.latest_set returned none and records.publish never called)
+  }
+
   folder = io.Folder.open_to_read(top)
   if not is_first and not folder.exists(records.folder_name) { fail not_started(folder) }
   store = records.open(top)  // This makes the folder if it's missing.

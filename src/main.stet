@@ -62,6 +62,15 @@ claim before reports.transmittal(register, _) {
   last records.save_register(_, set) returned _ and identical(set.register, register)
 }
 
+// The revision table is made from the register that's on the disk, and never from a pending one.
+claim before records.save_table(_, register) {
+  (last records.save_register(_, set) returned _ and identical(set.register, register))
+    or (records.save_register never called
+      and last records.latest_set returned latest
+      and latest is some(loaded)
+      and identical(loaded.register, register))
+}
+
 // A transmittal's file gets the text that was just composed, under its own set's number.
 claim before io.Folder.save_new(_, name, data, _, _) {
   last reports.transmittal(described, _) returned text
