@@ -55,8 +55,9 @@
 - If the watcher sees two files leave one sheet's name, one that still has the issued contents
   carries on its letters. If both or neither has, either one may.
 - A copy of a sheet is a new sheet, as long as the original's name is still there.
-- If nothing is pending, `issue` says so, makes no set and exits with 0. A rename or a deletion
-  alone is enough for a set.
+- If nothing is pending, `issue` says so, makes no set and exits with 0. It writes revisions.csv
+  again if that's missing, and otherwise leaves it as it is. A rename or a deletion alone is enough
+  for a set.
 - `issue` waits until the folder has been still for half a second and no sheet is open for writing,
   and gives up after ten tries. Linux only tells of open files that are on a local disk and belong
   to the same user, unless that's root.

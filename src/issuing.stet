@@ -47,6 +47,7 @@ pub fn issue(top: Path, is_first: Bool) {
   next = register.next_set(contents, records.load_moves(folder, register))
   sheets.warn_of_links(folder)
   if not next.has_changes() {
+    if latest is not none { records.restore_table(store, register) }
     if not was_unfinished { io.write_stdout(reports.pending(next)) }
     return
   }

@@ -150,6 +150,11 @@ fn save_table(folder: io.Folder, register: Register) {
   folder.save(table_name, reports.revision_table(register))
 }
 
+// A table that's there is left as it is, since someone may have added notes to it.
+pub fn restore_table(folder: io.Folder, register: Register) {
+  if not folder.exists(table_name) { save_table(folder, register) }
+}
+
 // The system releases the lock however the process ends, so it's never left stale. It's on a
 // folder, because a lock file would be private to the first user who ran the watcher.
 pub fn lock_for_watching(top: Path) -> io.Lock {
