@@ -302,6 +302,29 @@ test "a damaged register is refused, and left as it is" with scenarios {
   })
 }
 
+test "a register whose number is too large to go on from is damaged" with scenarios {
+  with_office(() => {
+    write_set(
+      ["A-101.dwg"],
+      set_number: each(72057594037927936, 72057594037927937, Int.max_value()),
+    )
+    write_file("job/A-101.dwg", "plan\n")
+    before = register_files()
+    process = start_command(each(commands))
+    expect process.wait_for_exit(1s) == 1 and process.stdout() == ""
+    expect process.stderr().contains(`register.json" is damaged`)
+    expect register_files().keys().filter(name => name != ".watch-lock") == before.keys()
+    expect before.all((name, text) => read_file("job/register/{name}") == text)
+  })
+}
+
+test "the largest number that can be gone on from is accepted" with scenarios {
+  with_office(() => {
+    write_set(["A-101.dwg"], set_number: 72057594037927935)
+    expect run_command("status job").stdout.starts_with("Pending for issue set 72057594037927936\n")
+  })
+}
+
 test "a damaged list of moves is refused until it's removed" with scenarios {
   with_office(() => {
     _ = first_rows()
