@@ -60,6 +60,7 @@ pub fn Register.has_changes(self) -> Bool {
 
 // Returns the register as it would be if these contents were issued now.
 pub fn Register.next_set(self, contents: Contents, moves: Moves = Moves {}) -> Register {
+  proved require @set_number < Size.largest()
   claim result.set_number == @set_number + 1
   claim every name: Text {
     result.sheets.has(name) == (@sheets.has(name) or contents.has(name))

@@ -79,7 +79,8 @@ pub proof fn prints_stay_valid(
   print: Version,
 ) {
   claim if register.sheets.get(name)?.version == print { honors(register, name, print) }
-  claim if register.next_set(contents, moves) returns next {
+  claim if register.set_number < Size.largest()
+      and register.next_set(contents, moves) returns next {
     if honors(register, name, print) { honors(next, name, print) }
   }
 }

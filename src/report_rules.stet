@@ -34,6 +34,7 @@ pub proof fn no_sheet_leaves_unreported(
   moves: Moves,
   name: Str,
 ) {
+  require before.set_number < Size.largest()
   require before.sheets.get(name) is some(sheet) and sheet.is_in_set() and not contents.has(name)
   claim if before.next_set(contents, moves) returns next and transmittal_rows(next) returns rows {
     any row in rows { reports_leaving(row, name, contents) }
