@@ -68,9 +68,15 @@ pub fn latest_set(sheets: io.Folder) -> IssueSet? {
     )
   }
 
+  set_number = latest?.register.set_number else 0
+  if set_number == Size.largest() {
+    fail error.other(
+      "{sheets.name_of(register_path)} is damaged: its set number is too large to go on from"
+    )
+  }
+
   // A register that was lost, or restored from a backup, would reuse letters. Any later transmittal
   // shows that, even if the very next one has been filed somewhere else.
-  set_number = latest?.register.set_number else 0
   if names.first_where(name => (transmittal_number(name) else 0) > set_number) is some(later) {
     path = sheets.name_of("{folder_name}/{later}")
     fail error.other("{path} already exists, so the register is missing or out of date")
