@@ -881,6 +881,25 @@ test "a move that was seen before the last set isn't used again" with scenarios 
   })
 }
 
+test "saved renames count only toward the set that they were seen for" with scenarios {
+  with_office(() => {
+    write_set(["A-101.dwg"])
+    write_file("job/A-201.dwg", "section\n")
+    after_set = each(0, 1, 2, 5)
+    write_file(
+      "job/register/moves.json",
+      "\{\"after_set\":{after_set}," + `"issued_names":{"A-201.dwg":"A-101.dwg"}}`,
+    )
+
+    expect rows(run_command(each("status job", "issue job")).stdout)
+      == if after_set == 1 {
+        "A-201.dwg A B revised, renamed from A-101.dwg"
+      } else {
+        "A-101.dwg A - deleted; A-201.dwg - A new"
+      }
+  })
+}
+
 test "a rename that the watcher only sees after the set isn't taken for a later one"
     with scenarios {
   with_office(() => {

@@ -176,8 +176,20 @@ pub fn save_pending_list(top: Path, list: Str) {
   open(top).save("pending.txt", list, durable: false)
 }
 
-// Returns the moves that have been seen since the register's latest set. Older ones are spent.
+// Returns the moves that have been seen since the register's latest set. No others count.
 pub fn load_moves(sheets: io.Folder, register: Register) -> Moves {
+  claim if succeeds { result.after_set == register.set_number }
+
+  // It has the saved renames if they were seen for that very set, and otherwise none.
+  claim if succeeds {
+    last load<Moves> returned loaded
+      and if loaded is some(seen) and seen.after_set == register.set_number {
+        identical(result, seen)
+      } else {
+        result.issued_names.is_empty()
+      }
+  }
+
   saved = load<Moves>(sheets, "{folder_name}/{moves_name}")
   if saved is some(moves) and moves.after_set == register.set_number { return moves }
   Moves { after_set: register.set_number }
