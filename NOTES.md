@@ -5,23 +5,6 @@
   deletions has no "Since set" of its own. If its transmittal is filed elsewhere and the register
   before it is put back, nothing is refused, and a renamed sheet that's then edited goes out as new,
   at A. A row with the table's own set number would stop that, but changes a file that people read.
-- **Does a letter belong to the drawing or to its file name?** SPEC.md doesn't say, and the two part
-  ways when a file takes a name that has been issued before. Builders file sheets by name, so the
-  name wins:
-  - If the name was in the last set, it's still that sheet. So swapping two names, or renumbering a
-    run of sheets onto each other's names, revises those sheets, and isn't reported as a rename.
-  - If the name left in an earlier set, a rename onto it is followed only if that doesn't reuse one
-    of the name's letters. Otherwise the old name is reported as deleted, and the new one as
-    restored, going on from its own last letter.
-  - So renumbering A-102 to A-103 and then A-101 to A-102, with no edits, issues A-101 as deleted,
-    A-102 as revised and A-103 as new, at A. Should renames that the watcher saw come first?
-- **Are A-101.dwg and A-101.DWG one sheet?** They're two, as on Linux. A sheet that's edited and
-  comes back in another case starts again at A, though builders on Windows file it over the old one.
-- **How far should the watcher follow a sheet that's also edited?** Only from one sheet's name
-  straight to another. It's issued as deleted and new if it goes by way of an ignored name or a
-  subfolder. So is a renamed sheet whose program saves it by moving it to a backup name that isn't
-  ignored, and if that backup stays, the backup carries on the letters.
-- **What letter does a new sheet get?** A, in the first set that includes it.
 
 ## Rules that must always hold
 1. No revision has an I or an O in it.
@@ -35,8 +18,15 @@
 7. A set numbered 1 is only ever made when the user asks for it by `--first`.
 8. No set is issued from a register that a transmittal or the revision table beside it shows to be
    old.
+9. A letter stays with an issued name, even when sheets are renumbered onto each other's names.
+10. A new sheet starts at A.
+11. Names that differ in case are two sheets.
+12. An edited sheet is followed only from one sheet's name straight to another.
 
 ## Other rules that a user would notice
+- A rename onto a name that left in an earlier set is followed only if that doesn't reuse one of the
+  name's letters. Otherwise the old name is reported as deleted, and the new one as restored, going
+  on from its own last letter.
 - A sheet is a regular file directly in the folder. Subfolders and links aren't sheets, so moving a
   sheet into a subfolder counts as deleting it.
 - `status` and `issue` warn once of each symbolic link whose name could be a sheet's, wherever it

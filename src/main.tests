@@ -852,6 +852,39 @@ test "a renamed sheet that's deleted and written again is still that sheet" with
   })
 }
 
+test "a letter stays with its name when sheets are renumbered onto each other's" with scenarios {
+  with_office(() => {
+    _ = first_rows()
+    _ = start_command("watch job")
+    wait(1s)
+    rename("b.dwg", "c.dwg")
+    rename("a.dwg", "b.dwg")
+    expect issue_rows() == "a.dwg A - deleted; b.dwg A B revised; c.dwg - A new"
+  })
+}
+
+test "names that differ in case are two sheets" with scenarios {
+  with_office(() => {
+    _ = first_rows()
+    remove_file("job/a.dwg")
+    write_file("job/a.DWG", "plan, with a door")
+    expect issue_rows() == "a.DWG - A new; a.dwg A - deleted; b.dwg A A unchanged"
+  })
+}
+
+test "an edited sheet isn't followed by way of a name that isn't a sheet's" with scenarios {
+  with_office(() => {
+    _ = first_rows()
+    _ = start_command("watch job")
+    wait(1s)
+    between = each("a.bak", "a.0001.rvt")
+    rename("a.dwg", between)
+    rename(between, "c.dwg")
+    write_file("job/c.dwg", "plan, with a door")
+    expect issue_rows() == "a.dwg A - deleted; b.dwg A A unchanged; c.dwg - A new"
+  })
+}
+
 test "a move into a subfolder and another out of it aren't one rename" with scenarios {
   with_office(() => {
     write_file("job/superseded/c.dwg", "roof")
