@@ -61,10 +61,10 @@
   `--first`.
 - A transmittal is never overwritten. If FOLDER/register has one for any later set than the
   register's, the register must be lost or old, and it's refused as a damaged one is.
-- So it is if a row of revisions.csv has a later "Since set", which is 0 with no register. That's a
-  whole number in the column with that heading, between commas. If the heading is gone, a row counts
-  only if it has the program's four cells. Any other row stops nothing, but a revisions.csv that
-  can't be read at all stops every command.
+- It's refused too if a row of revisions.csv has a "Since set" that's later than the register's set,
+  or than 0 if there's no register. That has to be a whole number in the column with that heading,
+  between commas. If the heading is gone, a row counts only if it has the program's four cells. Any
+  other row stops nothing, but a revisions.csv that can't be opened stops every command.
 - If the register is damaged or goes back to an earlier set while the watcher runs, it logs an error
   at each look, and leaves pending.txt as it is.
 - In the reports, a name's control characters, and its bytes that aren't UTF-8, are written as

@@ -151,6 +151,7 @@ fn save_register(folder: io.Folder, set: IssueSet) {
 }
 
 fn save_table(folder: io.Folder, register: Register) {
+  claim if succeeds { io.Folder.save returned _ }
   claim before io.Folder.save(_, name, _, _, _) { name == "revisions.csv" }
 
   folder.save(table_name, reports.revision_table(register))
