@@ -1,10 +1,7 @@
 # Notes
 
 ## Open questions
-- **Should the revision table also show a set that gave no new letter?** A set of only renames and
-  deletions has no "Since set" of its own. If its transmittal is filed elsewhere and the register
-  before it is put back, nothing is refused, and a renamed sheet that's then edited goes out as new,
-  at A. A row with the table's own set number would stop that, but changes a file that people read.
+None.
 
 ## Rules that must always hold
 1. No revision has an I or an O in it.
@@ -16,12 +13,17 @@
 5. A builder never gets two different drawings under the same name and letter.
 6. The register file is fully written before the transmittal is produced.
 7. A set numbered 1 is only ever made when the user asks for it by `--first`.
-8. No set is issued from a register that a transmittal or the revision table beside it shows to be
-   old.
+8. No set is issued from a register that a transmittal, a kept set or the revision table beside it
+   shows to be old.
 9. A letter stays with an issued name, even when sheets are renumbered onto each other's names.
 10. A new sheet starts at A.
 11. Names that differ in case are two sheets.
 12. An edited sheet is followed only from one sheet's name straight to another.
+13. What's handed back under a name and letter is, byte for byte, the drawing that was issued under
+    them.
+14. No new set is made until each of its drawings has a copy safely on the disk.
+15. The program never changes or removes an issued drawing's copy.
+16. `get` writes no file, and `pack` writes only in DEST. A pack that has a contents.txt is whole.
 
 ## Other rules that a user would notice
 - A rename onto a name that left in an earlier set is followed only if that doesn't reuse one of the
@@ -52,15 +54,16 @@
   and gives up after ten tries. Linux only tells of open files that are on a local disk and belong
   to the same user, unless that's root.
 - A sheet that can't be read stops `issue` and `status`. The watcher reports it and carries on.
-- A damaged register.json or moves.json stops `issue` and `status`, and keeps the watcher from
-  starting. Removing moves.json only forgets the renames that the watcher has seen since the last set.
+- A damaged register.json stops every command. A damaged moves.json stops `issue` and `status`, and
+  keeps the watcher from starting. Removing it only forgets the renames that the watcher has seen
+  since the last set.
 - If the latest set has no transmittal, as after a crash, `issue` first writes and prints that one.
   That goes for set 1 too: once its register is saved, `--first` is refused, and `issue` finishes it.
 - `issue --first` on a folder with no sheets makes no set, so the job still needs `--first`.
 - A register that's damaged, or shown to be lost or old, is refused as that, with or without
   `--first`.
-- A transmittal is never overwritten. If FOLDER/register has one for any later set than the
-  register's, the register must be lost or old, and it's refused as a damaged one is.
+- A transmittal or a kept set is never overwritten. If FOLDER/register has either for any later set
+  than the register's, the register must be lost or old, and it's refused as a damaged one is.
 - It's refused too if a row of revisions.csv has a "Since set" that's later than the register's set,
   or than 0 if there's no register. That has to be a whole number in the column with that heading,
   between commas. If the heading is gone, a row counts only if it has the program's four cells. Any
@@ -81,3 +84,18 @@
 - `issue` doesn't wait for a watcher that's suspended or can't save, so that set is made as if there
   were none. A rename that's made while a set is being saved counts toward the next one.
 - pending.txt is only kept up to date while the watcher runs. Its first line says which set it's for.
+- If a sheet is saved, renamed or deleted before `issue` has copied it, `issue` reads the folder
+  again. After ten tries it makes no set, and exits with 1.
+- Sheets with the same bytes share one copy, which has the usual permissions of a new file. Copies
+  that were made for a set that never was are left, and stop nothing.
+- `issue` doesn't reread the copy of a drawing that the latest set has. It checks any other copy
+  before it uses it again. If that's damaged, it's left as it is, and a good one is made beside it.
+- A drawing of the latest set counts as still in the folder if any sheet has its bytes, or the file
+  with its issued name does, even if that name is now ignored.
+- A set is kept after its register is saved and before its transmittal is. If `issue` stops in
+  between, `get` and `pack` may have no copy of that set until `issue` has finished it.
+- When a job catches up, the transmittal that's kept is the one in FOLDER/register, as it stands.
+- `get` takes the file's exact name, and the letter in capitals. Anything else has no copy.
+- A kept set that's damaged stops `pack` if it's SET or N, and `get` if no other set has the pair.
+- `pack` makes and writes nothing until it has found and checked all that it needs. If it's stopped
+  after that, DEST has no contents.txt, and has to be emptied before another try.
