@@ -2,8 +2,10 @@
 import error
 import io
 import logging
+import ./copies
 import ./records { IssueSet }
-import ./register { Register }
+import ./register { Contents, Register }
+import ./renames { Moves }
 import ./reports
 import ./sheets
 
@@ -42,9 +44,8 @@ pub fn issue(top: Path, is_first: Bool) {
   register = latest?.register else Register {}
   was_unfinished = latest is some(set) and finish(store, set)
 
-  // The moves are read second, which gives the watcher time to save the last of them.
-  contents = sheets.read_settled(folder)
-  next = register.next_set(contents, records.load_moves(folder, register))
+  (contents, moves) = read_and_copy(folder, store, register)
+  next = register.next_set(contents, moves)
   sheets.warn_of_links(folder)
   if not next.has_changes() {
     if latest is not none { records.restore_table(store, register) }
@@ -53,6 +54,23 @@ pub fn issue(top: Path, is_first: Bool) {
   }
 
   publish(store, IssueSet { issued_at: Clock.now(), register: next })
+}
+
+// Reads the folder, and sees that each drawing in it has a copy. Those are the next set's drawings,
+// and all that's left of the latest set's.
+fn read_and_copy(folder: io.Folder, store: io.Folder, register: Register) -> (Contents, Moves) {
+  var tries = 0
+  loop {
+    // The moves are read second, which gives the watcher time to save the last of them. They can't
+    // wait for the copies, or they might have renames that came long after the reading.
+    contents = sheets.read_settled(folder)
+    moves = records.load_moves(folder, register)
+    changed = copies.keep(folder, store, contents) else return (contents, moves)
+    tries += 1
+    if tries == sheets.max_tries {
+      fail error.other("{folder.name_of(changed)} keeps changing before it can be copied")
+    }
+  }
 }
 
 // A job that has lost its register looks just like a new one, so only the user can say which it is.

@@ -31,7 +31,8 @@ test "the register is fully written before the transmittal is begun or printed" 
 test "there's no transmittal if the register can't be written" {
   Disk.publish.answer_next(:failed(each(:full, :other)))
   expect issue("job", is_first: true) fails io.Error { path: "job/register/register.json", .. }
-  expect io.list_names("job/register") == [] and Stdout.out.is_empty() and Log.lines.is_empty()
+  expect io.list_names("job/register") == ["drawings"]
+  expect Stdout.out.is_empty() and Log.lines.is_empty()
 }
 
 test "a sheet that can't be read stops the issue, and isn't taken as deleted" {

@@ -86,6 +86,11 @@ claim never uses files except [
   io.Folder.sync,
   io.Folder.save,
   io.Folder.save_new,
+  io.Folder.make_folders,
+  io.Folder.stage_with,
+  io.Folder.sync_tree,
+  io.Folder.rename_new,
+  io.Folder.remove_tree,
 ]
 
 // Each of these claims the one file that it replaces, so a transmittal is never overwritten.

@@ -1,10 +1,12 @@
 // These tests run the real main on a simulated machine.
+import codec
 import file_details
 import io
 import server/scenarios {
   CommandResult, check_all_or_nothing, check_concurrent, main_host, read_file, remove_file,
   run_command, set_disk_fault, start_command, wait, write_file,
 }
+import sha256
 import ./office_model { Office, Step }
 import ./renames { Moves }
 
@@ -1191,5 +1193,52 @@ fn revision_rows() -> List<Text> {
   saved.lines()[1..].map(line => {
     cells = line.split(',').list()
     "{cells[0]} {cells[1]} {cells[3]}"
+  })
+}
+
+fn copy_path(drawing: Str) -> Text { "job/register/drawings/{codec.hex(sha256.sha256(drawing))}" }
+
+test "whenever a sheet is saved during an issue, its letter and its copy are of the same bytes"
+    with scenarios {
+  with_office(() => {
+    _ = first_rows()
+    write_file("job/a.dwg", "plan and door")
+    process = start_command("issue job")
+    wait(500ms + 2ms * each(0..50))  // These cover its last check of the folder, and its copying.
+    process.signal(:stop)
+    write_file("job/a.dwg", "plan and DOOR")
+    process.signal(:cont)
+    expect process.wait_for_exit(1m) == 0
+    expect rows(process.stdout()) == "a.dwg A B revised; b.dwg A A unchanged"
+
+    is_pending = rows(run_command("status job").stdout) != ""
+    issued = if is_pending { "plan and door" } else { "plan and DOOR" }
+    expect read_file(copy_path(issued)) == issued
+  })
+}
+
+test "if a copy can't be made, no letter or set number is used" with scenarios {
+  with_office(() => {
+    _ = first_rows()
+    write_file("job/a.dwg", "x".repeat(20_000))
+    before = register_files()
+    main_host().edit_disk(disk => { disk.free_bytes = 10_000 })  // That's room for the register.
+    result = run_command("issue job")
+    expect result.exit_code == 1 and result.stdout == "" and register_files() == before
+
+    main_host().edit_disk(disk => { disk.free_bytes = 100_000 })
+    expect issue_rows() == "a.dwg A B revised; b.dwg A A unchanged"
+    expect has_file("register/transmittal-002.txt")
+  })
+}
+
+test "a lost copy comes back, under any name and whether or not anything is pending"
+    with scenarios {
+  with_office(() => {
+    _ = first_rows()
+    remove_file(copy_path("plan"))
+    if each(false, true) { rename("a.dwg", "c.dwg") }
+    _ = issue_rows()
+    expect read_file(copy_path("plan")) == "plan"
   })
 }

@@ -9,7 +9,7 @@ import ./register { Contents, Digest }
 
 // How long the folder has to stay the same to count as settled, and how often to wait for that.
 const settling_time = 500ms
-const max_tries = 10
+pub const max_tries = 10
 
 // The backups, locks and unfinished saves that CAD programs and desktops leave beside a drawing.
 const ignored_endings: List<Text> = [
@@ -116,8 +116,17 @@ pub fn warn_of_links(folder: io.Folder) {
 }
 
 fn digest_of(folder: io.Folder, name: Str) -> Digest {
+  read_hashed(folder.open(name), _ => {})
+}
+
+// Passes on a file's bytes, and returns the hash of just those that it passed on.
+pub fn read_hashed(file: io.File, add: fn([u8]) fails io.Error) -> Digest {
   var hash = sha256.Sha256.new()
-  folder.open(name).read_with(chunk => hash.add(chunk))
+  file.read_with(chunk => {
+    hash.add(chunk)
+    add(chunk)
+  })
+
   codec.hex(hash.digest())
 }
 
