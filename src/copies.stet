@@ -11,17 +11,58 @@ const folder_path: Text = "{records.folder_name}/{folder_name}"
 // A copy is written here, and only gets its name once it's whole and on the disk.
 const drafts_name = ".drafts"
 
+// A damaged copy is never replaced. A good one goes beside it, with one more of these on its name.
+const spare_mark = "+"
+
+// The names in the folder of copies, by the drawing that each is meant to hold.
+pub type Copies { names: Map<Digest, List<Text>> }
+
+pub fn list(folder: io.Folder) -> Copies {
+  listed = folder.list_names(folder_path) catch io.Error { reason: :missing, .. } { [] }
+  var names = Map<Digest, List<Text>>()
+  for name in listed {
+    names.get_or_insert(name.trim_chars(spare_mark), []).push(name)
+  }
+
+  Copies { names }
+}
+
+// Whether the drawing has a copy, which may be damaged.
+pub fn Copies.has(self, digest: Digest) -> Bool { @names.has(digest) }
+
+// Reads the drawing's copies, and returns the name of one that has its very bytes.
+fn Copies.find_sound(self, folder: io.Folder, digest: Digest) -> Text? {
+  for name in try @names.get(digest) {
+    if sheets.digest_of(folder, "{folder_path}/{name}") == digest { return name }
+  }
+
+  none
+}
+
+fn Copies.free_name(self, digest: Digest) -> Text {
+  var name = copy digest
+  while @names.get(digest)?.has(name) == true { name.add(spare_mark) }
+  name
+}
+
 // Makes a copy of each of these sheets that has none. Returns a sheet that couldn't be copied
-// because it no longer has those contents, or none if they all have a copy on the disk.
-pub fn keep(folder: io.Folder, store: io.Folder, contents: Contents) -> Text? {
+// because it no longer has those contents, or none if they all have a copy on the disk. A copy
+// that's already there is checked, unless its drawing is one of the `trusted`.
+pub fn keep(
+  folder: io.Folder,
+  store: io.Folder,
+  contents: Contents,
+  trusted: Set<Digest>,
+) -> Text? {
   discard_drafts(store)  // A run that was killed may have left some.
   if contents.is_empty() { return none }
   store.make_folders(folder_name)
-  copied = Set.of(folder.list_names(folder_path))
+  copies = list(folder)
   var drafts = Set<Digest>(), changed: Text? = none
   {
     for name, digest in contents {
-      if copied.has(digest) or drafts.has(digest) { continue }
+      if drafts.has(digest) or (trusted.has(digest) and copies.has(digest)) { continue }
+      if copies.find_sound(folder, digest) is not none { continue }
       if drafts.is_empty() { store.make_folders(drafts_name, durable: false) }
       if draft(folder, store, name, digest) { drafts.add(digest) } else { changed = name }
     }
@@ -29,7 +70,8 @@ pub fn keep(folder: io.Folder, store: io.Folder, contents: Contents) -> Text? {
     // They share their syncs, which would otherwise take minutes for a large set.
     if not drafts.is_empty() { store.sync_tree(drafts_name) }
     for digest in drafts {
-      store.rename_new("{drafts_name}/{digest}", "{folder_name}/{digest}", durable: false)
+      name = copies.free_name(digest)
+      store.rename_new("{drafts_name}/{digest}", "{folder_name}/{name}", durable: false)
     }
   } catch e {
     discard_drafts(store) catch _ {}  // They may be what has filled the disk.

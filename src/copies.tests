@@ -15,7 +15,7 @@ fn save_sheets(drawings: [(Text, Text)]) {
 // Keeps the sheets as they were read, whatever they now hold.
 fn keep_as_read(drawings: [(Text, Text)]) -> Text? {
   contents = Map.of(drawings, ((name, drawing)) => (name, digest(drawing)))
-  keep(io.Folder.open_to_read("job"), records.open("job"), contents)
+  keep(io.Folder.open_to_read("job"), records.open("job"), contents, trusted: Set())
 }
 
 // What each file below FOLDER/register holds.
@@ -69,4 +69,13 @@ test "whenever a run fails, the next one's copies outlast a power cut" {
   expect keep_as_read(job) is none
   Disk.restart(each(0..10))
   for drawing in ["plan", "section"] { expect Fs.files.get(copy_path(drawing)) == drawing.bytes }
+}
+
+test "a damaged copy is left as it is, and a good one is made beside it, once" {
+  save_sheets(job)
+  Fs.files[copy_path("plan")] = "pla".bytes
+  Fs.files[copy_path("plan") + "+"] = "PLAN".bytes
+  for _ in 0..2 { expect keep_as_read(job) is none }
+  expect stored() == ["PLAN", "pla", "plan", "section"]
+  expect Fs.files[copy_path("plan") + "++"] == "plan".bytes
 }

@@ -44,6 +44,7 @@ pub fn issue(top: Path, is_first: Bool) {
   register = latest?.register else Register {}
   was_unfinished = latest is some(set) and finish(store, set)
 
+  copy_ignored(folder, store, register)
   (contents, moves) = read_and_copy(folder, store, register)
   next = register.next_set(contents, moves)
   sheets.warn_of_links(folder)
@@ -56,16 +57,29 @@ pub fn issue(top: Path, is_first: Bool) {
   publish(store, IssueSet { issued_at: Clock.now(), register: next })
 }
 
+// An older set may have a name that's now ignored, such as a backup's. It went out all the same.
+fn copy_ignored(folder: io.Folder, store: io.Folder, register: Register) {
+  var ignored: Contents = Map()
+  for name, digest in register.contents() {
+    if not sheets.is_sheet_name(name) and folder.stat(name)?.kind == :file {
+      ignored[name] = digest
+    }
+  }
+
+  _ = copies.keep(folder, store, ignored, trusted: Set.of(ignored.values()))
+}
+
 // Reads the folder, and sees that each drawing in it has a copy. Those are the next set's drawings,
 // and all that's left of the latest set's.
 fn read_and_copy(folder: io.Folder, store: io.Folder, register: Register) -> (Contents, Moves) {
+  issued = Set.of(register.contents().values())
   var tries = 0
   loop {
     // The moves are read second, which gives the watcher time to save the last of them. They can't
     // wait for the copies, or they might have renames that came long after the reading.
     contents = sheets.read_settled(folder)
     moves = records.load_moves(folder, register)
-    changed = copies.keep(folder, store, contents) else return (contents, moves)
+    changed = copies.keep(folder, store, contents, trusted: issued) else return (contents, moves)
     tries += 1
     if tries == sheets.max_tries {
       fail error.other("{folder.name_of(changed)} keeps changing before it can be copied")

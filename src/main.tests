@@ -1242,3 +1242,46 @@ test "a lost copy comes back, under any name and whether or not anything is pend
     expect read_file(copy_path("plan")) == "plan"
   })
 }
+
+test "the copy of an unchanged or renamed sheet isn't read or stored again" with scenarios {
+  with_office(() => {
+    _ = first_rows()
+    for drawing in ["plan", "section"] {
+      main_host().edit_disk(disk => disk.denied.push(copy_path(drawing)))
+    }
+
+    rename("a.dwg", "c.dwg")
+    expect issue_rows() == "b.dwg A A unchanged; c.dwg A A renamed from a.dwg"
+    expect copy_count() == 2
+  })
+}
+
+fn copy_count() -> Int {
+  main_host()
+    .run_function(() => io.list_names("job/register/drawings") catch e { panic("{e}") }).size
+}
+
+test "a drawing that goes out again doesn't rely on an old copy that's damaged" with scenarios {
+  with_office(() => {
+    _ = first_rows()
+    write_file("job/a.dwg", "plan and door")
+    _ = issue_rows()
+    write_file(copy_path("plan"), "pl")
+    write_file("job/a.dwg", "plan")
+    expect issue_rows() == "a.dwg B C revised; b.dwg A A unchanged"
+    expect read_file(copy_path("plan")) == "pl" and read_file(copy_path("plan") + "+") == "plan"
+  })
+}
+
+test "a backup that was issued is copied, if it's still as it was" with scenarios {
+  with_office(() => {
+    write_set(["Site.skb"])
+    kind = each("as issued", "edited", "folder")
+    write_file(
+      if kind == "folder" { "job/Site.skb/x" } else { "job/Site.skb" },
+      if kind == "edited" { "site" } else { "plan\n" },
+    )
+    expect issue_rows() == "Site.skb A - deleted"
+    expect has_file(copy_path("plan\n").trim_prefix("job/")) == (kind == "as issued")
+  })
+}

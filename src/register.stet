@@ -52,6 +52,16 @@ pub fn Register.is_in_set(self, name: Str) -> Bool {
   @sheets.get(name) is some(sheet) and sheet.is_in_set()
 }
 
+// The sheets of the latest set.
+pub fn Register.contents(self) -> Contents {
+  var contents: Contents = Map()
+  for name, sheet in @sheets {
+    if sheet.is_in_set() { contents[name] = sheet.version.digest }
+  }
+
+  contents
+}
+
 pub fn Register.has_changes(self) -> Bool {
   claim result == any _, sheet in @sheets { sheet.is_changed() }
 

@@ -115,7 +115,7 @@ pub fn warn_of_links(folder: io.Folder) {
   }
 }
 
-fn digest_of(folder: io.Folder, name: Str) -> Digest {
+pub fn digest_of(folder: io.Folder, name: Str) -> Digest {
   read_hashed(folder.open(name), _ => {})
 }
 
