@@ -3,6 +3,7 @@ import error
 import io
 import logging
 import ./copies
+import ./kept_sets
 import ./records { IssueSet }
 import ./register { Contents, Register }
 import ./renames { Moves }
@@ -93,14 +94,17 @@ fn not_started(folder: io.Folder) -> error.Error {
   error.other("{path} is missing: put back the backup, or use --first if this is a new job")
 }
 
-// Completes a set whose run stopped after saving the register. Returns whether that was needed.
+// Completes a set whose run stopped after saving the register, and returns whether that was needed.
+// Either way the set ends up kept, even if it was issued before sets were.
 fn finish(store: io.Folder, set: IssueSet) -> Bool {
   claim if succeeds {
     if result { records.publish returned _ } else { io.Folder.sync returned _ }
   }
 
-  if store.exists(records.transmittal_name(set.register.set_number)) {
+  name = records.transmittal_name(set.register.set_number)
+  if store.exists(name) {
     store.sync()  // That run may have stopped before the transmittal's name reached the disk.
+    kept_sets.keep(store, set.register, () => store.read(name))
     return false
   }
 

@@ -1285,3 +1285,43 @@ test "a backup that was issued is copied, if it's still as it was" with scenario
     expect has_file(copy_path("plan\n").trim_prefix("job/")) == (kind == "as issued")
   })
 }
+
+test "a lost or old register is refused while a later set is kept" with scenarios {
+  with_office(() => {
+    _ = first_rows()
+    backup = read_file("job/register/register.json") else panic("a set was issued")
+    rename("a.dwg", "c.dwg")  // So the table shows nothing from set 2.
+    _ = issue_rows()
+    remove_file("job/register/transmittal-002.txt")
+    if each(true, false) {
+      write_file("job/register/register.json", backup)
+    } else {
+      for name in ["register.json", "transmittal-001.txt", "revisions.csv"] {
+        remove_file("job/register/{name}")
+      }
+    }
+
+    write_file("job/c.dwg", "plan and window")
+    before = register_files()
+    process = start_command(each(commands))
+    expect process.wait_for_exit(1s) == 1 and process.stdout() == ""
+    expect process.stderr()
+      == "sheet-register: \"job/register/sets/set-002.txt\" already exists, "
+        + "so the register is missing or out of date\n"
+    expect before.all((name, text) => read_file("job/register/{name}") == text)
+    expect not has_file("register/transmittal-002.txt") and copy_count() == 2
+  })
+}
+
+test "the latest set is kept again if it's lost, whether or not anything is pending"
+    with scenarios {
+  with_office(() => {
+    _ = first_rows()
+    kept = read_file("job/register/sets/set-001.txt") else panic("the set was kept")
+    remove_file("job/register/sets/set-001.txt")
+    if each(false, true) { remove_file("job/register/transmittal-001.txt") }
+    if each(false, true) { write_file("job/a.dwg", "plan and door") }
+    _ = issue_rows()
+    expect read_file("job/register/sets/set-001.txt") == kept
+  })
+}

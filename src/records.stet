@@ -2,6 +2,7 @@
 import error
 import io
 import json { Json }
+import ./kept_sets
 import ./register { Register }
 import ./renames { Moves }
 import ./reports
@@ -58,6 +59,7 @@ pub fn latest_set(sheets: io.Folder) -> IssueSet? {
   // The register is read last, or a set that's issued in between would make it look old.
   names = sheets.list_names(folder_name) catch io.Error { reason: :missing, .. } { [] }
   revisions = sheets.read(table_path) catch io.Error { reason: :missing, .. } { [] }
+  kept = kept_sets.numbers(sheets)
   latest = load<IssueSet>(sheets, register_path)
 
   // Every set has a number and a sheet. If either field is left out, it reads as an empty
@@ -88,6 +90,12 @@ pub fn latest_set(sheets: io.Folder) -> IssueSet? {
     fail error.other(
       "{path} has a revision from set {later}, so the register is missing or out of date"
     )
+  }
+
+  // A kept set shows it even if that set gave no new letter.
+  if kept.max() is some(later) and later > set_number {
+    path = sheets.name_of(kept_sets.path_of(later))
+    fail error.other("{path} already exists, so the register is missing or out of date")
   }
 
   latest
@@ -127,13 +135,15 @@ expect transmittal_number(each("transmittal-007.pdf", "transmittal-007 sent.txt"
   is none
 
 // Writes the set's files, and returns its transmittal. That comes last, so that nobody can be sent
-// letters that the register doesn't have.
+// letters that the register doesn't have, or a set that isn't kept. A kept set has to follow the
+// register, or a crash between the two would make the register look old.
 pub fn publish(folder: io.Folder, set: IssueSet) -> Text {
   claim if succeeds { io.Folder.save_new(durable: true) returned _ }
 
   save_register(folder, set)
   save_table(folder, set.register)
   transmittal = reports.transmittal(set.register, set.issued_at)
+  kept_sets.keep(folder, set.register, () => copy transmittal.bytes)
   folder.save_new(transmittal_name(set.register.set_number), transmittal)
   transmittal
 }
