@@ -1,5 +1,6 @@
 // The copies of the issued drawings. Each is named for the hash of its bytes, so a drawing is
 // stored once, whatever names and letters it goes out under.
+import error
 import io
 import ./records
 import ./register { Contents, Digest }
@@ -37,6 +38,26 @@ fn Copies.find_sound(self, folder: io.Folder, digest: Digest) -> Text? {
   }
 
   none
+}
+
+// A copy that has been found to have its drawing's bytes.
+pub type Checked { path: Text, digest: Digest }
+
+// Fails, and names the file, if the drawing has no copy but a damaged one.
+pub fn Copies.check(self, folder: io.Folder, digest: Digest) -> Checked {
+  require @has(digest)
+
+  name = @find_sound(folder, digest) else fail damaged(folder, "{folder_path}/{@names[digest][0]}")
+  Checked { path: "{folder_path}/{name}", digest }
+}
+
+// A drawing may be too large for memory, so this reads it again. It fails if it has since changed.
+pub fn Checked.pass_on(self, folder: io.Folder, add: fn([u8]) fails io.Error) {
+  if sheets.read_hashed(folder.open(@path), add) != @digest { fail damaged(folder, @path) }
+}
+
+fn damaged(folder: io.Folder, path: Str) -> error.Error {
+  error.other("{folder.name_of(path)} is damaged")
 }
 
 fn Copies.free_name(self, digest: Digest) -> Text {

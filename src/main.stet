@@ -1,9 +1,10 @@
-// sheet-register watch|status|issue FOLDER
+// sheet-register watch|status|issue|get FOLDER ...
 //
 // Keeps the revision letters of the drawing sheets in FOLDER.
 import cli
 import io
 import sockets
+import ./handing_back
 import ./issuing
 import ./records { IssueSet }
 import ./register { Register }
@@ -13,9 +14,10 @@ import ./watching
 
 // Keeps the revision letters of a folder of drawing sheets.
 type Command =
-  | watch(folder: cli.File)         // keep running, and mark sheets as pending as they're saved
-  | status(folder: cli.File)        // list the sheets that are pending
+  | watch(folder: cli.File)  // keep running, and mark sheets as pending as they're saved
+  | status(folder: cli.File)  // list the sheets that are pending
   | issue(folder: cli.File, Issue)  // declare an issue set, and print its transmittal
+  | get(folder: cli.File, sheet: Text, letter: Text)  // print a drawing as it was issued
 
 data Issue {
   first: Bool,  // start a new job, by making its first set
@@ -127,6 +129,7 @@ fn run(command: Command) {
       _ = sockets.until_signal([:int, :term, :hup], 5s, () => watching.watch(folder.path()))
     :status(folder) => status(folder.path())
     :issue(folder, options) => issuing.issue(folder.path(), is_first: options.first)
+    :get(folder, sheet, letter) => handing_back.get(folder.path(), sheet, letter)
   }
 }
 

@@ -460,7 +460,9 @@ test "status and watch refuse a lost or old register too" with scenarios {
   })
 }
 
-const commands: List<Text> = ["issue job", "issue job --first", "status job", "watch job"]
+const commands: List<Text> = [
+  "issue job", "issue job --first", "status job", "watch job", "get job a.dwg A",
+]
 
 test "a lost or old register is refused while the revision table shows a later set" with scenarios {
   with_office(() => {
@@ -1213,7 +1215,7 @@ test "whenever a sheet is saved during an issue, its letter and its copy are of 
 
     is_pending = rows(run_command("status job").stdout) != ""
     issued = if is_pending { "plan and door" } else { "plan and DOOR" }
-    expect read_file(copy_path(issued)) == issued
+    expect read_file(copy_path(issued)) == issued and got("a.dwg", "B") == issued
   })
 }
 
@@ -1270,6 +1272,7 @@ test "a drawing that goes out again doesn't rely on an old copy that's damaged" 
     write_file("job/a.dwg", "plan")
     expect issue_rows() == "a.dwg B C revised; b.dwg A A unchanged"
     expect read_file(copy_path("plan")) == "pl" and read_file(copy_path("plan") + "+") == "plan"
+    expect got("a.dwg", "C") == "plan"
   })
 }
 
@@ -1323,5 +1326,127 @@ test "the latest set is kept again if it's lost, whether or not anything is pend
     if each(false, true) { write_file("job/a.dwg", "plan and door") }
     _ = issue_rows()
     expect read_file("job/register/sets/set-001.txt") == kept
+  })
+}
+
+// What `get` prints, or none if it has no copy.
+fn got(name: Str, letters: Str) -> Text? {
+  result = run_command("get job {name} {letters}")
+  if result.exit_code == 0 { return result.stdout }
+  expect result.exit_code == 1 and result.stdout == "" and result.stderr.contains("no copy")
+  none
+}
+
+// Issues three sets, and leaves other work in the folder.
+fn issue_three_sets() {
+  _ = first_rows()
+  write_file("job/a.dwg", "plan and door")
+  write_file("job/c.dwg", "roof")
+  expect issue_rows() == "a.dwg A B revised; b.dwg A A unchanged; c.dwg - A new"
+  write_file("job/a.dwg", "plan and window")
+  rename("b.dwg", "d.dwg")
+  expect issue_rows() == "a.dwg B C revised; c.dwg A A unchanged; d.dwg A A renamed from b.dwg"
+  write_file("job/a.dwg", "plan and half a stair")
+  remove_file("job/c.dwg")
+}
+
+test "get prints what went out, though the sheet has been revised, renamed or deleted"
+    with scenarios {
+  with_office(() => {
+    issue_three_sets()
+    expect issue_rows() == "a.dwg C D revised; c.dwg A - deleted; d.dwg A A unchanged"
+    expect got("a.dwg", "A") == "plan" and got("a.dwg", "B") == "plan and door"
+    expect got("b.dwg", "A") == "section" and got("d.dwg", "A") == "section"
+    expect run_command("get job c.dwg A") == CommandResult { stdout: "roof" }
+  })
+}
+
+test "get has no copy of a pair that was never issued" with scenarios {
+  with_office(() => {
+    expect got("a.dwg", "A") is none and not has_file("register")
+    issue_three_sets()
+    expect run_command("get job a.dwg D")
+      == CommandResult { exit_code: 1, stderr: "sheet-register: no copy of a.dwg at D\n" }
+    for (name, letters) in [
+      ("b.dwg", "B"),
+      ("A.dwg", "A"),
+      ("a.dwg", "a"),
+      ("a.dwg", "I"),
+      ("../job/a.dwg", "A"),
+    ] {
+      expect got(name, letters) is none
+    }
+  })
+}
+
+test "get hands back any bytes" with scenarios {
+  with_office(() => {
+    drawing = List<u8>.filled_by(each(0, 600_000), at => u8(at % 251))
+    write_file("job/a.dwg", drawing)
+    _ = first_rows()
+    process = start_command("get job a.dwg A")
+    expect process.wait_for_exit(1m) == 0 and process.stdout_bytes() == drawing
+  })
+}
+
+fn damage_report(path: Str) -> CommandResult {
+  CommandResult { exit_code: 1, stderr: "sheet-register: \"{path}\" is damaged\n" }
+}
+
+test "get names a damaged copy, which issue leaves until it's removed" with scenarios {
+  with_office(() => {
+    _ = first_rows()
+    write_file(copy_path("plan"), each("", "pla", "plaN", "plan\n", "section"))
+    _ = issue_rows()
+    expect run_command("get job a.dwg A") == damage_report(copy_path("plan"))
+    remove_file(copy_path("plan"))
+    expect got("a.dwg", "A") is none
+    _ = issue_rows()
+    expect got("a.dwg", "A") == "plan"
+  })
+}
+
+test "a damaged kept set stops get only if no other set has the pair" with scenarios {
+  with_office(() => {
+    issue_three_sets()
+    path = "job/register/sets/set-002.txt"
+    write_file(path, (read_file(path) else panic("the set was kept")).replace(`"B"`, `"A"`))
+    expect got("a.dwg", "A") == "plan" and got("b.dwg", "A") == "section"
+    expect run_command("get job a.dwg B") == damage_report(path)
+  })
+}
+
+test "a set that was interrupted is finished and kept, even if a drawing is gone" with scenarios {
+  with_office(() => {
+    write_set(["A-101.dwg"])
+    remove_file("job/register/transmittal-001.txt")
+    write_file("job/A-101.dwg", "plan and door\n")
+    result = run_command("issue job")
+    expect result.exit_code == 0 and result.stdout.count("Transmittal for issue set") == 2
+    expect got("A-101.dwg", "A") is none and got("A-101.dwg", "B") == "plan and door\n"
+  })
+}
+
+fn set_register_mode(mode: Int) {
+  main_host().run_function(() => file_details.chmod("job/register/register.json", mode) catch e {
+    panic("{e}")
+  })
+}
+
+test "the copies of a set that was never made are under no letter, and stop nothing"
+    with scenarios {
+  with_office(() => {
+    _ = first_rows()
+    write_file("job/a.dwg", "plan and door")
+    set_register_mode(0o444)
+    expect run_command("issue job").exit_code == 1 and copy_count() == 3
+    expect got("a.dwg", "B") is none
+      and rows(run_command("status job").stdout) == "a.dwg A B revised"
+
+    set_register_mode(0o644)
+    write_file(copy_path("plan and door"), each("plan and door", ""))
+    drawing = each("plan and door", "plan and window")
+    write_file("job/a.dwg", drawing)
+    expect issue_rows() == "a.dwg A B revised; b.dwg A A unchanged" and got("a.dwg", "B") == drawing
   })
 }
