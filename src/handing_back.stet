@@ -2,10 +2,12 @@
 // its copies appear whole and never change.
 import error
 import io
-import ./copies
-import ./kept_sets
+import system
+import ./copies { Checked }
+import ./kept_sets { KeptSet, Listing }
 import ./records
 import ./register { Digest }
+import ./reports
 
 // Prints the drawing that went out under this name and letter.
 pub fn get(top: Path, name: Str, letters: Str) {
@@ -43,4 +45,48 @@ fn find_issued(folder: io.Folder, name: Str, letters: Str) -> Digest? {
 
   if damage is some(e) { fail e }
   none
+}
+
+// Gathers a set as it went out. Nothing is written until all that it needs has been checked.
+pub fn pack(top: Path, set_number: Int, dest: Path) {
+  folder = open_job(top)
+  set = kept_sets.load(folder, set_number)
+    else fail error.other("no copy of issue set {set_number}")
+  drawings = check_copies(folder, set.listing, set.listing.sheets.keys().sorted())
+
+  // The lock is for another pack into the same folder, which would also find it empty.
+  out = io.Folder.open_or_create(dest)
+  _lock = out.lock()
+  if not out.list_names().is_empty() { fail error.other("{dest.display()} isn't empty") }
+
+  out.make_folders("sheets", durable: false)
+  for name, checked in drawings {
+    path = "sheets/{name}"
+    out.stage_with(path, at: path, durable: false, fill: add => checked.pass_on(folder, add))
+  }
+
+  out.save_new(records.transmittal_name(set_number), set.transmittal, durable: false)
+  out.sync_tree()
+
+  // This comes last, so that a pack that has one is whole, even after a power cut.
+  contents = reports.pack_contents(set.listing)
+  out.save_new("contents.txt", contents)
+  io.write_stdout(contents)
+}
+
+// Finds a sound copy of each of these sheets. If some have no copy, it fails and names them all.
+fn check_copies(folder: io.Folder, listing: Listing, names: [Text]) -> Map<Text, Checked> {
+  stored = copies.list(folder)
+  missing = names.filter(name => not stored.has(listing.sheets[name].digest))
+  if not missing.is_empty() {
+    pairs = missing.map(name => "{name} at {listing.sheets[name].revision}").join(", ")
+    fail error.other("no copy of {system.unquoted_line(pairs)}")
+  }
+
+  var drawings = Map<Text, Checked>()
+  for name in names {
+    drawings[name] = stored.check(folder, listing.sheets[name].digest)
+  }
+
+  drawings
 }

@@ -1,4 +1,4 @@
-// sheet-register watch|status|issue|get FOLDER ...
+// sheet-register watch|status|issue|get|pack FOLDER ...
 //
 // Keeps the revision letters of the drawing sheets in FOLDER.
 import cli
@@ -18,6 +18,9 @@ type Command =
   | status(folder: cli.File)  // list the sheets that are pending
   | issue(folder: cli.File, Issue)  // declare an issue set, and print its transmittal
   | get(folder: cli.File, sheet: Text, letter: Text)  // print a drawing as it was issued
+  | pack(folder: cli.File, set: SetNumber, dest: cli.File)  // gather a set as it went out
+
+type SetNumber = Int where it >= 1, "has to be a whole number from 1"
 
 data Issue {
   first: Bool,  // start a new job, by making its first set
@@ -130,6 +133,7 @@ fn run(command: Command) {
     :status(folder) => status(folder.path())
     :issue(folder, options) => issuing.issue(folder.path(), is_first: options.first)
     :get(folder, sheet, letter) => handing_back.get(folder.path(), sheet, letter)
+    :pack(folder, set, dest) => handing_back.pack(folder.path(), set, dest.path())
   }
 }
 

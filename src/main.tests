@@ -461,7 +461,7 @@ test "status and watch refuse a lost or old register too" with scenarios {
 }
 
 const commands: List<Text> = [
-  "issue job", "issue job --first", "status job", "watch job", "get job a.dwg A",
+  "issue job", "issue job --first", "status job", "watch job", "get job a.dwg A", "pack job 1 out",
 ]
 
 test "a lost or old register is refused while the revision table shows a later set" with scenarios {
@@ -1448,5 +1448,164 @@ test "the copies of a set that was never made are under no letter, and stop noth
     drawing = each("plan and door", "plan and window")
     write_file("job/a.dwg", drawing)
     expect issue_rows() == "a.dwg A B revised; b.dwg A A unchanged" and got("a.dwg", "B") == drawing
+  })
+}
+
+// Each file below a folder, with what it holds. It's none if there's no such folder.
+fn tree(top: Str) -> Map<Text, Text?>? {
+  entries = try main_host()
+    .run_function(
+      () => {
+        if not io.exists("./{top}") { return none }
+        io
+          .walk("./{top}", _ => true)
+          .filter(entry => entry.stat.kind is :file)
+          .map(entry => entry.name)
+      } catch e {
+        panic("{e}")
+      }
+    )
+
+  Map.of(entries, name => (name, read_file("{top}/{name}")))
+}
+
+test "a pack has a set as it went out, though its transmittal has been filed" with scenarios {
+  with_office(() => {
+    issue_three_sets()
+    transmittal = read_file("job/register/transmittal-002.txt")
+    remove_file("job/register/transmittal-002.txt")
+    before = tree("job")
+    contents = """
+      Pack of issue set 2
+
+      Sheet  Old  New
+      a.dwg  -    B
+      b.dwg  -    A
+      c.dwg  -    A
+
+      """
+    expect run_command("pack job 2 out") == CommandResult { stdout: contents }
+    expected: List<(Text, Text?)> = [
+      ("contents.txt", contents),
+      ("sheets/a.dwg", "plan and door"),
+      ("sheets/b.dwg", "section"),
+      ("sheets/c.dwg", "roof"),
+      ("transmittal-002.txt", transmittal),
+    ]
+    expect tree("out") == Map.of_pairs(expected)
+
+    write_file("out/sheets/b.dwg", "section, marked up")
+    expect tree("job") == before and got("b.dwg", "A") == "section"
+  })
+}
+
+test "a job that catches up keeps its transmittal word for word" with scenarios {
+  with_office(() => {
+    write_set(["A-101.dwg"])
+    write_file("job/A-101.dwg", "plan\n")
+    expect issue_rows() == ""
+    write_file("job/register/transmittal-001.txt", "Sent by post\n")
+    expect issue_rows() == "" and run_command("pack job 1 out").exit_code == 0
+    expect read_file("out/transmittal-001.txt") == "Transmittal for issue set 1\n"
+  })
+}
+
+test "a pack goes only in a folder that's empty" with scenarios {
+  with_office(() => {
+    _ = first_rows()
+    name = each("notes.txt", ".hidden", "sheets/a.dwg")
+    write_file("out/{name}", "mine")
+    before = tree("out")
+    expect run_command("pack job 1 out")
+      == CommandResult { exit_code: 1, stderr: "sheet-register: \"out\" isn't empty\n" }
+    expect run_command("pack job 1 out/{name}").exit_code == 1 and tree("out") == before
+
+    remove_file("out/{name}")
+    expect run_command("pack job 1 out").exit_code == if name == "sheets/a.dwg" { 1 } else { 0 }
+  })
+}
+
+test "pack names all that has no copy, and writes nothing" with scenarios {
+  with_office(() => {
+    issue_three_sets()
+    expect run_command("pack job 4 out")
+      == CommandResult { exit_code: 1, stderr: "sheet-register: no copy of issue set 4\n" }
+    for drawing in ["plan and door", "roof"] { remove_file(copy_path(drawing)) }
+    expect run_command("pack job 2 out") == CommandResult {
+      exit_code: 1,
+      stderr: "sheet-register: no copy of a.dwg at B, c.dwg at A\n",
+    }
+
+    expect tree("out") is none and run_command("pack job 1 out").exit_code == 0
+  })
+}
+
+test "pack names a damaged copy or kept set, and writes nothing" with scenarios {
+  with_office(() => {
+    _ = first_rows()
+    path = each(copy_path("plan"), copy_path("section"), "job/register/sets/set-001.txt")
+    write_file(path, ((read_file(path) else panic("it was kept")).bytes) + "\n")
+    expect run_command("pack job 1 out") == damage_report(path) and tree("out") is none
+  })
+}
+
+test "a copy that's damaged at any moment of a pack isn't packed" with scenarios {
+  with_office(() => {
+    _ = first_rows()
+    process = start_command("pack job 1 out")
+    wait(2ms * each(0..30))
+    process.signal(:stop)
+    write_file(copy_path("section"), "SECTION")
+    process.signal(:cont)
+    if process.wait_for_exit(1m) == 0 {
+      expect read_file("out/sheets/b.dwg") == "section"
+    } else {
+      expect process.stderr() == damage_report(copy_path("section")).stderr
+        and process.stdout() == ""
+      expect read_file("out/sheets/b.dwg") is none and read_file("out/contents.txt") is none
+    }
+  })
+}
+
+test "whatever fails, a pack that has its contents.txt is whole" with scenarios {
+  set_time_limit(120s)
+  with_office(() => {
+    _ = first_rows()
+    expect run_command("pack job 1 whole").exit_code == 0
+    var exit_code = 1
+    simulate(() => { exit_code = run_command("pack job 1 out").exit_code })
+    scenarios.power_loss()
+    if exit_code == 0 or read_file("out/contents.txt") is not none {
+      expect (tree("whole") else panic("it was packed")).all(
+        (name, text) => read_file("out/{name}") == text
+      )
+    }
+  })
+}
+
+test "of two packs into one folder at once, one is refused" with scenarios {
+  with_office(() => {
+    issue_three_sets()
+    check_concurrent("pack job 1 out", "pack job 2 out")
+  })
+}
+
+test "get and pack work at any moment of an issue, and beside the watcher" with scenarios {
+  with_office(() => {
+    _ = first_rows()
+    _ = start_command("watch job")
+    write_file("job/a.dwg", "plan and door")
+    process = start_command("issue job")
+    wait(500ms + 4ms * each(0..50))
+    process.signal(:stop)
+    expect got("a.dwg", "A") == "plan" and run_command("pack job 1 out").exit_code == 0
+
+    // The new set is there whole or not at all, and it's there before its transmittal is.
+    is_packed = run_command("pack job 2 next").exit_code == 0
+    expect is_packed or not has_file("register/transmittal-002.txt")
+    expect got("a.dwg", "B") == read_file("next/sheets/a.dwg")
+    expect got("a.dwg", "B") == if is_packed { "plan and door" } else { none }
+    process.signal(:cont)
+    expect process.wait_for_exit(1m) == 0
   })
 }

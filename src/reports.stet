@@ -1,10 +1,12 @@
-// The documents that people read: the transmittal, the revision table and the pending list.
+// The documents that people read: the transmittal, the revision table, the pending list and a
+// pack's contents.
 part report_rules
 
 import csv
 import system
 import time
 import unicode
+import ./kept_sets { Listing }
 import ./register { Contents, Register, Sheet }
 import ./renames { Moves }
 
@@ -74,6 +76,16 @@ pub fn pending_names(next: Register) -> List<Text> {
   }
 
   listed_names(next).filter(name => next.sheets[name].is_changed())
+}
+
+// Lists the sheets of a pack.
+pub fn pack_contents(set: Listing) -> Text {
+  var rows: List<List<Text>> = [["Sheet", "Old", "New"]]
+  for name in set.sheets.keys().sorted() {
+    rows.push([name, "-", set.sheets[name].revision.text()])
+  }
+
+  "Pack of issue set {set.set_number}\n\n" + unicode.format_table(spell_rows(rows), [])
 }
 
 const since_heading = "Since set"
