@@ -47,12 +47,13 @@ fn find_issued(folder: io.Folder, name: Str, letters: Str) -> Digest? {
   none
 }
 
-// Gathers a set as it went out. Nothing is written until all that it needs has been checked.
-pub fn pack(top: Path, set_number: Int, dest: Path) {
+// Gathers a set as it went out, less what a builder already has from the set `since`. Nothing is
+// written until all that it needs has been checked.
+pub fn pack(top: Path, set_number: Int, dest: Path, since: Int?) {
   folder = open_job(top)
-  set = kept_sets.load(folder, set_number)
-    else fail error.other("no copy of issue set {set_number}")
-  drawings = check_copies(folder, set.listing, set.listing.sheets.keys().sorted())
+  (set, held) = load_sets(folder, set_number, since)
+  names = set.listing.differences(held).filter(name => set.listing.sheets.has(name))
+  drawings = check_copies(folder, set.listing, names)
 
   // The lock is for another pack into the same folder, which would also find it empty.
   out = io.Folder.open_or_create(dest)
@@ -69,9 +70,27 @@ pub fn pack(top: Path, set_number: Int, dest: Path) {
   out.sync_tree()
 
   // This comes last, so that a pack that has one is whole, even after a power cut.
-  contents = reports.pack_contents(set.listing)
+  contents = reports.pack_contents(set.listing, held)
   out.save_new("contents.txt", contents)
   io.write_stdout(contents)
+}
+
+// A builder who holds no set is like one who holds set 0, which has no sheets.
+fn load_sets(folder: io.Folder, set_number: Int, since: Int?) -> (KeptSet, Listing) {
+  loaded = kept_sets.load(folder, set_number)
+  var held = Listing { set_number: 0, sheets: Map() }
+  if since is some(number) {
+    held = kept_sets.load(folder, number)?.listing else {
+      if loaded is none {
+        fail error.other("no copy of issue set {number} or {set_number}")
+      }
+
+      fail error.other("no copy of issue set {number}")
+    }
+  }
+
+  set = loaded else fail error.other("no copy of issue set {set_number}")
+  (set, held)
 }
 
 // Finds a sound copy of each of these sheets. If some have no copy, it fails and names them all.

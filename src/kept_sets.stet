@@ -26,6 +26,12 @@ pub fn Listing.of(register: Register) -> Listing {
   Listing { set_number: register.set_number, sheets }
 }
 
+// The names that don't have the same letter in both sets, or are only in one, in order.
+pub fn Listing.differences(self, held: Listing) -> List<Text> {
+  names = @sheets.keys() + held.sheets.keys().filter(name => not @sheets.has(name))
+  names.filter(name => @sheets.get(name)?.revision != held.sheets.get(name)?.revision).sorted()
+}
+
 fn file_name(set_number: Int) -> Text { "set-{set_number.zero_pad(3)}.txt" }
 
 pub fn path_of(set_number: Int) -> Text { "{folder_path}/{file_name(set_number)}" }

@@ -18,7 +18,7 @@ type Command =
   | status(folder: cli.File)  // list the sheets that are pending
   | issue(folder: cli.File, Issue)  // declare an issue set, and print its transmittal
   | get(folder: cli.File, sheet: Text, letter: Text)  // print a drawing as it was issued
-  | pack(folder: cli.File, set: SetNumber, dest: cli.File)  // gather a set as it went out
+  | pack(folder: cli.File, set: SetNumber, dest: cli.File, Pack)  // gather a set as it went out
 
 type SetNumber = Int where it >= 1, "has to be a whole number from 1"
 
@@ -26,8 +26,13 @@ data Issue {
   first: Bool,  // start a new job, by making its first set
 }
 
+data Pack {
+  since: SetNumber?,  // pack only what a builder who holds set N doesn't have
+}
+
 Command is cli.Cli
 Issue is cli.Cli
+Pack is cli.Cli { since as "--since N" }
 
 // The register is only ever saved as it was just loaded, or as the set that follows that one.
 claim before records.save_register(_, set) inside issuing.issue {
@@ -133,12 +138,17 @@ fn run(command: Command) {
     :status(folder) => status(folder.path())
     :issue(folder, options) => issuing.issue(folder.path(), is_first: options.first)
     :get(folder, sheet, letter) => handing_back.get(folder.path(), sheet, letter)
-    :pack(folder, set, dest) => handing_back.pack(folder.path(), set, dest.path())
+    :pack(folder, set, dest, options) =>
+      handing_back.pack(folder.path(), set, dest.path(), options.since)
   }
 }
 
 fn main() -> u8 {
   command = cli.read<Command>("sheet-register") catch e { return cli.report(e) }
+  if command is :pack(_, set, _, options) and options.since is some(since) and since >= set {
+    return cli.report(cli.invalid("sheet-register", "--since has to be less than SET"))
+  }
+
   run(command) catch e { return io.report(1, "sheet-register: {e}") }
   0
 }

@@ -1609,3 +1609,70 @@ test "get and pack work at any moment of an issue, and beside the watcher" with 
     expect process.wait_for_exit(1m) == 0
   })
 }
+
+test "a pack since a set has just what that set didn't, and lists what has gone" with scenarios {
+  with_office(() => {
+    issue_three_sets()
+    _ = issue_rows()
+    for drawing in ["plan", "roof"] { remove_file(copy_path(drawing)) }  // Neither is packed.
+    expect run_command("pack job 4 out --since 1") == CommandResult {
+      stdout: """
+        Pack of issue set 4 since set 1
+
+        Sheet  Old  New
+        a.dwg  A    D
+        b.dwg  A    -
+        d.dwg  -    A
+
+        """,
+    }
+
+    expect tree("out")?.keys()
+      == ["contents.txt", "sheets/a.dwg", "sheets/d.dwg", "transmittal-004.txt"]
+  })
+}
+
+test "a pack since a set that's no different has just the headings" with scenarios {
+  with_office(() => {
+    _ = first_rows()
+    for (from, to) in [("a.dwg", "c.dwg"), ("c.dwg", "a.dwg")] {
+      rename(from, to)
+      _ = issue_rows()
+    }
+
+    expect run_command("pack job 3 job/out --since 1")
+      == CommandResult { stdout: "Pack of issue set 3 since set 1\n\nSheet  Old  New\n" }
+    expect has_file("out/sheets") and has_file("out/transmittal-003.txt")
+  })
+}
+
+test "pack names each of its two sets that wasn't kept" with scenarios {
+  with_office(() => {
+    issue_three_sets()
+    remove_file("job/register/sets/set-001.txt")
+    (set, since, missing) = each((3, 1, "1"), (4, 2, "4"), (4, 1, "1 or 4"))
+    expect run_command("pack job {set} out --since {since}")
+      == CommandResult { exit_code: 1, stderr: "sheet-register: no copy of issue set {missing}\n" }
+    expect tree("out") is none
+  })
+}
+
+test "SET and N are whole numbers from 1, and N is less than SET" with scenarios {
+  with_office(() => {
+    issue_three_sets()
+    wrong = each(
+      "0 out",
+      "-1 out",
+      "1.5 out",
+      "B out",
+      "2",
+      "2 out --since 0",
+      "2 out --since x",
+      "2 out --since 2",
+      "2 out --since 3",
+      "2 out --since",
+    )
+    result = run_command("pack job {wrong}")
+    expect result.exit_code == 2 and result.stdout == "" and tree("out") is none
+  })
+}

@@ -78,15 +78,24 @@ pub fn pending_names(next: Register) -> List<Text> {
   listed_names(next).filter(name => next.sheets[name].is_changed())
 }
 
-// Lists the sheets of a pack.
-pub fn pack_contents(set: Listing) -> Text {
+// Lists what a pack of `set` changes for a builder who has `held`, which is set 0 if they have
+// none.
+pub fn pack_contents(set: Listing, held: Listing) -> Text {
+  since = if held.set_number == 0 { "" } else { " since set {held.set_number}" }
+  "Pack of issue set {set.set_number}{since}\n\n"
+    + unicode.format_table(spell_rows(pack_rows(set, held)), [])
+}
+
+fn pack_rows(set: Listing, held: Listing) -> List<List<Text>> {
   var rows: List<List<Text>> = [["Sheet", "Old", "New"]]
-  for name in set.sheets.keys().sorted() {
-    rows.push([name, "-", set.sheets[name].revision.text()])
+  for name in set.differences(held) {
+    rows.push([name, letters_in(held, name), letters_in(set, name)])
   }
 
-  "Pack of issue set {set.set_number}\n\n" + unicode.format_table(spell_rows(rows), [])
+  rows
 }
+
+fn letters_in(set: Listing, name: Str) -> Text { set.sheets.get(name)?.revision.text() else "-" }
 
 const since_heading = "Since set"
 
