@@ -7,7 +7,7 @@ import server/scenarios {
   run_command, set_disk_fault, start_command, wait, write_file,
 }
 import sha256
-import ./office_model { Office, Step }
+import ./office_model { Name, Office, Step }
 import ./renames { Moves }
 
 // Runs a test's commands in an office whose folder has two sheets.
@@ -1084,7 +1084,7 @@ fn change_files(step: Step) {
 
 // Takes the steps in an office that has issued two sheets, and then issues a last set. The
 // watcher's pending list is checked at each pause if `is_list_current`.
-fn check_history(steps: [(Step, Bool)], is_list_current: Bool) {
+fn check_history(steps: [(Step, Bool)], is_list_current: Bool) -> Office {
   var office = Office.new()
   for name in ["a.dwg", "b.dwg"] { remove_file("job/{name}") }
   opening: List<(Step, Bool)> = [
@@ -1110,6 +1110,8 @@ fn check_history(steps: [(Step, Bool)], is_list_current: Bool) {
       if is_list_current { expect marked == rows(run_command("status job").stdout) }
     }
   }
+
+  office
 }
 
 test "over any history, the watcher, status and issue agree with the model" (steps: TimedSteps)
@@ -1117,7 +1119,7 @@ test "over any history, the watcher, status and issue agree with the model" (ste
   with_office(() => {
     _ = start_command("watch job")
     wait(1s)
-    check_history(steps, is_list_current: true)
+    _ = check_history(steps, is_list_current: true)
   })
 }
 
@@ -1139,7 +1141,7 @@ test "over any history, a busy watcher changes no transmittal, and then catches 
     _ = start_command("watch job")
     wait(1s)
     keep_watcher_busy()
-    check_history(with_edits(steps), is_list_current: false)
+    _ = check_history(with_edits(steps), is_list_current: false)
     write_file("job/f.dwg", "roof")
     set_disk_fault(:ok)
     wait(1s)  // The stalled call takes a moment to return.
@@ -1674,5 +1676,161 @@ test "SET and N are whole numbers from 1, and N is less than SET" with scenarios
     )
     result = run_command("pack job {wrong}")
     expect result.exit_code == 2 and result.stdout == "" and tree("out") is none
+  })
+}
+
+test "after any history, get and pack hand back what the model's builders were sent" (
+  steps: TimedSteps,
+) with scenarios {
+  set_time_limit(120s)
+  with_office(() => {
+    _ = start_command("watch job")
+    wait(1s)
+    office = check_history(steps, is_list_current: false)
+    for name in Name.all {
+      write_file("job/{name.name}", "unissued work")
+      for letters in ["A", "B", "C"] {
+        expect got(name.name, letters) == office.drawing_sent(name.name, letters)
+      }
+    }
+
+    for set_number in 1..=office.set_count() {
+      check_pack(office, set_number, since: none)
+      for since in 1..set_number { check_pack(office, set_number, since) }
+    }
+  })
+}
+
+fn check_pack(office: Office, set_number: Int, since: Int?) {
+  dest = "out-{set_number}-{since else 0}"
+  option = if since is some(number) { " --since {number}" } else { "" }
+  result = run_command("pack job {set_number} {dest}{option}")
+  (listed, drawings) = office.pack(set_number, since)
+  expect result.exit_code == 0
+  expect result.stdout.lines()[3..].map(line => line.words().list().join(" ")) == listed
+
+  transmittal = "transmittal-{set_number.zero_pad(3)}.txt"
+  var expected = Map<Text, Text?>()
+  for name, drawing in drawings { expected["sheets/{name}"] = drawing }
+  expected[transmittal] = read_file("job/register/{transmittal}")
+  expected["contents.txt"] = result.stdout
+  expect tree(dest) == expected
+}
+
+test "whatever fails, a letter that's given has its drawing, though the sheet is then saved over"
+    with scenarios {
+  set_time_limit(120s)
+  with_office(() => {
+    _ = first_rows()
+    write_file("job/a.dwg", "plan and door")
+    simulate(() => { _ = run_command("issue job") })
+    scenarios.power_loss()
+    was_made = load_saved().0.set_number == 2
+    write_file("job/a.dwg", "plan and window")
+    _ = issue_rows()
+    expect got("a.dwg", "A") == "plan"
+    expect got("a.dwg", "B") == if was_made { "plan and door" } else { "plan and window" }
+  })
+}
+
+test "whatever fails, a job that catches up ends with its set and its copies" with scenarios {
+  set_time_limit(120s)
+  with_office(() => {
+    write_set(["A-101.dwg"])
+    write_file("job/A-101.dwg", "plan\n")
+    check_all_or_nothing("issue job", reads: ["get job A-101.dwg A"])
+  })
+}
+
+// The register of a job from before sets were kept. Its sheets are given as JSON.
+fn write_register(set_number: Int, issued_at: Str, sheets: [Text]) {
+  write_file(
+    "job/register/register.json",
+    "\{\"issued_at\": \"{issued_at}\", \"register\": "
+      + "\{\"set_number\": {set_number}, \"sheets\": \{{sheets.join(", ")}}}}",
+  )
+}
+
+fn sheet_json(name: Str, drawing: Str, letters: Str, first_set: Int, was: Str? = none) -> Text {
+  digest = codec.hex(sha256.sha256(drawing))
+  history = if was is some(earlier) {
+    "\"old_revision\": \"{earlier}\", \"event\": \"stayed\""
+  } else {
+    `"old_revision": null, "event": "added"`
+  }
+
+  "\"{name}\": \{\"version\": \{\"revision\": \"{letters}\", \"digest\": \"{digest}\", "
+    + "\"first_set\": {first_set}}, {history}}"
+}
+
+fn with_existing_job(scene: fn()) {
+  scenarios.run(main, autostart: false, () => {
+    write_register(1, "2027-01-04T09:30:00Z", [
+      sheet_json("A-101.dwg", "plan\n", "A", 1),
+      sheet_json("A-102.dwg", "section\n", "A", 1),
+    ])
+    write_file(
+      "job/register/transmittal-001.txt",
+      "Transmittal for issue set 1\nIssued 2027-01-04 09:30:00 UTC\n\n"
+        + "Sheet      Old  New  Change\nA-101.dwg  -    A    new\nA-102.dwg  -    A    new\n",
+    )
+    write_file("job/A-101.dwg", "plan\n")
+    write_file("job/A-102.dwg", "section\n")
+    scene()
+  })
+}
+
+test "an existing job catches up, and its sets are handed back" with scenarios {
+  with_existing_job(() => {
+    expect run_command("issue job")
+      == CommandResult { stdout: "Nothing is pending for issue set 2.\n" }
+
+    // The next set was interrupted once its register was saved.
+    write_register(2, "2027-01-06T16:00:00Z", [
+      sheet_json("A-101.dwg", "plan and door\n", "B", 2, was: "A"),
+      sheet_json("A-102.dwg", "section\n", "A", 1, was: "A"),
+      sheet_json("A-103.dwg", "roof\n", "A", 2),
+    ])
+    write_file("job/A-101.dwg", "plan and door\n")
+    write_file("job/A-103.dwg", "roof\n")
+    finished = run_command("issue job")
+    expect finished.exit_code == 0 and finished.stdout == """
+      Transmittal for issue set 2
+      Issued 2027-01-06 16:00:00 UTC
+
+      Sheet      Old  New  Change
+      A-101.dwg  A    B    revised
+      A-102.dwg  A    A    unchanged
+      A-103.dwg  -    A    new
+
+      """
+
+    write_file("job/A-101.dwg", "plan, door and half a stair\n")
+    expect got("A-101.dwg", "A") == "plan\n" and got("A-101.dwg", "C") is none
+    headings = "\n\nSheet      Old  New\n"
+    expect run_command("pack job 1 tender") == CommandResult {
+      stdout: "Pack of issue set 1{headings}A-101.dwg  -    A\nA-102.dwg  -    A\n",
+    }
+
+    expect run_command("pack job 2 update --since 1") == CommandResult {
+      stdout: "Pack of issue set 2 since set 1{headings}A-101.dwg  A    B\nA-103.dwg  -    A\n",
+    }
+
+    refused = run_command("pack job 2 tender")
+    expect refused.exit_code == 1 and refused.stdout == "" and refused.stderr.contains("empty")
+  })
+}
+
+test "a drawing that was saved over before the job caught up is never packed" with scenarios {
+  with_existing_job(() => {
+    write_file("job/A-101.dwg", "plan and door\n")
+    if each(false, true) {
+      _ = issue_rows()
+      expect got("A-102.dwg", "A") == "section\n"
+    }
+
+    result = run_command("pack job 1 tender")
+    expect result.exit_code == 1 and result.stdout == "" and result.stderr.contains("no copy")
+    expect got("A-101.dwg", "A") is none
   })
 }

@@ -19,6 +19,7 @@ pub type Office {
   files: Map<Text, File> = Map(),
   last_set: Map<Text, Drawing> = Map(),
   prints: Map<Text, List<Print>> = Map(),  // all that has been sent out under each name
+  sets: List<Map<Text, Print>> = [],       // what each set had, by name
   renamed_onto: Set<Text> = Set(),         // since the last set
   contested: Set<Text> = Set(),            // names that another file has been renamed away from
 }
@@ -67,6 +68,9 @@ pub fn Office.receive(edit self, printed: Str) {
     held.push(print)
   }
 
+  @sets.push(
+    Map.of(sent, row => (row.name, Print { letters: row.new_letters, drawing: drawings[row.name] }))
+  )
   @files = Map.of_pairs(drawings.map((name, drawing) => (name, File { drawing, issued_as: name })))
   @last_set = drawings
   @renamed_onto.clear()
@@ -80,6 +84,31 @@ pub fn Office.revision_rows(self) -> List<Text> {
     status = if @last_set.has(name) { "current" } else { "withdrawn" }
     "{name} {print.letters} {status}"
   })
+}
+
+pub fn Office.set_count(self) -> Int { @sets.size }
+
+// The drawing that went out under a name and letter, if any did.
+pub fn Office.drawing_sent(self, name: Str, letters: Str) -> Text? {
+  print = try (try @prints.get(name)).first_where(print => print.letters == letters)
+  "{print.drawing.name}"
+}
+
+// The rows of a pack's contents, and its drawings by name.
+pub fn Office.pack(self, set_number: Int, since: Int?) -> (List<Text>, Map<Text, Text>) {
+  var rows = List<Text>(), drawings = Map<Text, Text>()
+  for name in Name.all.map(name => name.name) {
+    held = if since is some(number) { @sets[number - 1].get(name)?.letters } else { none }
+    if @sets[set_number - 1].get(name) is some(print) {
+      if held == print.letters { continue }
+      rows.push("{name} {held else "-"} {print.letters}")
+      drawings[name] = print.drawing.name
+    } else if held is some(letters) {
+      rows.push("{name} {letters} -")
+    }
+  }
+
+  (rows, drawings)
 }
 
 fn rows_of(transmittal: Str) -> List<Row> {
