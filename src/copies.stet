@@ -75,6 +75,11 @@ pub fn keep(
   contents: Contents,
   trusted: Set<Digest>,
 ) -> Text? {
+  // It writes, renames and removes nothing but drafts.
+  claim before io.Folder.stage_with(_, _, at, _, _, _, _) { at.starts_with(".drafts/") }
+  claim before io.Folder.rename_new(_, from, _, _, _) { from.starts_with(".drafts/") }
+  claim before io.Folder.remove_tree(_, path, _) { path == ".drafts" }
+
   discard_drafts(store)  // A run that was killed may have left some.
   if contents.is_empty() { return none }
   store.make_folders(folder_name)

@@ -50,6 +50,12 @@ fn find_issued(folder: io.Folder, name: Str, letters: Str) -> Digest? {
 // Gathers a set as it went out, less what a builder already has from the set `since`. Nothing is
 // written until all that it needs has been checked.
 pub fn pack(top: Path, set_number: Int, dest: Path, since: Int?) {
+  // It opens no folder to write in but DEST, and writes nothing there unless that was empty.
+  claim before io.Folder.open_or_create(path) { path == dest }
+  claim before io.Folder.make_folders(_, _, _, _) { was_empty() }
+  claim before io.Folder.stage_with(_, _, _, _, _, _, _) { was_empty() }
+  claim before io.Folder.save_new(_, _, _, _, _) { was_empty() }
+
   folder = open_job(top)
   (set, held) = load_sets(folder, set_number, since)
   names = set.listing.differences(held).filter(name => set.listing.sheets.has(name))
@@ -73,6 +79,10 @@ pub fn pack(top: Path, set_number: Int, dest: Path, since: Int?) {
   contents = reports.pack_contents(set.listing, held)
   out.save_new("contents.txt", contents)
   io.write_stdout(contents)
+}
+
+spec fn was_empty() -> Bool {
+  any io.Folder.list_names(_, path) returned names { path == "" and names.is_empty() }
 }
 
 // A builder who holds no set is like one who holds set 0, which has no sheets.

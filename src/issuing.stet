@@ -98,7 +98,7 @@ fn not_started(folder: io.Folder) -> error.Error {
 // Either way the set ends up kept, even if it was issued before sets were.
 fn finish(store: io.Folder, set: IssueSet) -> Bool {
   claim if succeeds {
-    if result { records.publish returned _ } else { io.Folder.sync returned _ }
+    if result { records.publish returned _ } else { io.Folder.sync(path: "") returned _ }
   }
 
   name = records.transmittal_name(set.register.set_number)

@@ -54,6 +54,8 @@ pub fn numbers(folder: io.Folder) -> List<Int> {
 
 // Keeps the register's latest set. If that has been done already, `transmittal` isn't called.
 pub fn keep(store: io.Folder, register: Register, transmittal: fn() -> List<u8> fails io.Error) {
+  claim before io.Folder.save_new(_, name, _, _, _) { name.starts_with("sets/") }
+
   store.make_folders(folder_name)
   path = "{folder_name}/{file_name(register.set_number)}"
   if store.exists(path) {

@@ -4,8 +4,10 @@
 import cli
 import io
 import sockets
+import ./copies
 import ./handing_back
 import ./issuing
+import ./kept_sets
 import ./records { IssueSet }
 import ./register { Register }
 import ./reports
@@ -82,10 +84,10 @@ claim before records.save_table(_, register) {
 }
 
 // A transmittal's file gets the text that was just composed, under its own set's number.
-claim before io.Folder.save_new(_, name, data, _, _) {
-  last reports.transmittal(described, _) returned text
-    and data == text.bytes
-    and name == records.transmittal_name(described.set_number)
+claim before records.save_transmittal(_, set_number, text) {
+  last reports.transmittal(described, _) returned composed
+    and text == composed
+    and set_number == described.set_number
 }
 
 // There's no other way to write, rename or remove a file.
@@ -110,6 +112,18 @@ claim never uses io.Folder.save except [
   records.save_pending_list,
   records.save_moves,
 ]
+
+// These claim the names that they give to new files, and none of them can replace one.
+claim never uses io.Folder.save_new except [
+  records.save_transmittal,
+  kept_sets.keep,
+  handing_back.pack,
+]
+
+// This claims that it renames and removes only drafts, so a copy is never changed or removed.
+claim never uses io.Folder.rename_new except [copies.keep]
+claim never uses io.Folder.remove_tree except [copies.keep]
+claim never uses io.Folder.stage_with except [copies.keep, handing_back.pack]
 
 fn status(top: Path) {
   // It lists what `next_set` makes of the register and the sheets that it read.

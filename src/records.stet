@@ -56,6 +56,12 @@ pub fn latest_set(sheets: io.Folder) -> IssueSet? {
       }
   }
 
+  // Nor from one that's older than a kept set.
+  claim if succeeds {
+    last kept_sets.numbers returned numbers
+      and every number in numbers { number <= (result?.register.set_number else 0) }
+  }
+
   // The register is read last, or a set that's issued in between would make it look old.
   names = sheets.list_names(folder_name) catch io.Error { reason: :missing, .. } { [] }
   revisions = sheets.read(table_path) catch io.Error { reason: :missing, .. } { [] }
@@ -138,14 +144,24 @@ expect transmittal_number(each("transmittal-007.pdf", "transmittal-007 sent.txt"
 // letters that the register doesn't have, or a set that isn't kept. A kept set has to follow the
 // register, or a crash between the two would make the register look old.
 pub fn publish(folder: io.Folder, set: IssueSet) -> Text {
-  claim if succeeds { io.Folder.save_new(durable: true) returned _ }
+  claim if succeeds { save_transmittal returned _ }
+  claim before save_transmittal(_, _, _) { kept_sets.keep returned _ }
 
   save_register(folder, set)
   save_table(folder, set.register)
   transmittal = reports.transmittal(set.register, set.issued_at)
   kept_sets.keep(folder, set.register, () => copy transmittal.bytes)
-  folder.save_new(transmittal_name(set.register.set_number), transmittal)
+  save_transmittal(folder, set.register.set_number, transmittal)
   transmittal
+}
+
+fn save_transmittal(folder: io.Folder, set_number: Int, text: Str) {
+  claim if succeeds { io.Folder.save_new(durable: true) returned _ }
+  claim before io.Folder.save_new(_, name, data, _, _) {
+    name == transmittal_name(set_number) and data == text.bytes
+  }
+
+  folder.save_new(transmittal_name(set_number), text)
 }
 
 fn save_register(folder: io.Folder, set: IssueSet) {
