@@ -33,6 +33,12 @@ pub fn Copies.has(self, digest: Digest) -> Bool { @names.has(digest) }
 
 // Reads the drawing's copies, and returns the name of one that has its very bytes.
 fn Copies.find_sound(self, folder: io.Folder, digest: Digest) -> Text? {
+  claim if succeeds and result is some(name) {
+    last sheets.digest_of(_, path) returned found
+      and path == "{folder_path}/{name}"
+      and found == digest
+  }
+
   for name in try @names.get(digest) {
     if sheets.digest_of(folder, "{folder_path}/{name}") == digest { return name }
   }
@@ -80,6 +86,26 @@ pub fn keep(
   claim before io.Folder.rename_new(_, from, _, _, _) { from.starts_with(".drafts/") }
   claim before io.Folder.remove_tree(_, path, _) { path == ".drafts" }
 
+  // No draft is named until it has been synced, and it doesn't succeed until the names have been.
+  claim before io.Folder.rename_new(_, _, _, _, _) {
+    after draft(_, _, _, _) returned true { io.Folder.sync_tree(path: drafts_name) returned _ }
+  }
+
+  claim if succeeds and not contents.is_empty() { io.Folder.sync(path: folder_name) returned _ }
+
+  claim if succeeds {
+    after io.Folder.rename_new(_, _, _, _, _) returned _ {
+      io.Folder.sync(path: folder_name) returned _
+    }
+  }
+
+  // If it names no sheet, each drawing's copy was trusted, checked or made.
+  claim if succeeds and result is none {
+    every _, digest in contents {
+      was_found(digest, trusted) or (was_drafted(digest) and was_named(digest))
+    }
+  }
+
   discard_drafts(store)  // A run that was killed may have left some.
   if contents.is_empty() { return none }
   store.make_folders(folder_name)
@@ -87,6 +113,11 @@ pub fn keep(
   var drafts = Set<Digest>(), changed: Text? = none
   {
     for name, digest in contents {
+      invariant every drafted in drafts { was_drafted(drafted) }
+      invariant changed is not none or every done, kept in contents {
+        _rest.has(done) or was_found(kept, trusted) or drafts.has(kept)
+      }
+
       if drafts.has(digest) or (trusted.has(digest) and copies.has(digest)) { continue }
       if copies.find_sound(folder, digest) is not none { continue }
       if drafts.is_empty() { store.make_folders(drafts_name, durable: false) }
@@ -96,6 +127,8 @@ pub fn keep(
     // They share their syncs, which would otherwise take minutes for a large set.
     if not drafts.is_empty() { store.sync_tree(drafts_name) }
     for digest in drafts {
+      invariant every drafted in drafts { _rest.has(drafted) or was_named(drafted) }
+
       name = copies.free_name(digest)
       store.rename_new("{drafts_name}/{digest}", "{folder_name}/{name}", durable: false)
     }
@@ -110,10 +143,27 @@ pub fn keep(
   changed
 }
 
+spec fn was_found(digest: Digest, trusted: Set<Digest>) -> Bool {
+  (trusted.has(digest) and any list(_) returned listed { listed.has(digest) })
+    or any Copies.find_sound(_, _, sought) returned some(_) { sought == digest }
+}
+
+spec fn was_drafted(digest: Digest) -> Bool {
+  any draft(_, _, _, drafted) returned true { drafted == digest }
+}
+
+spec fn was_named(digest: Digest) -> Bool {
+  any io.Folder.rename_new(_, from, _, _, _) returned _ { from == "{drafts_name}/{digest}" }
+}
+
 fn discard_drafts(store: io.Folder) { store.remove_tree(drafts_name, durable: false) }
 
 // Returns false, and leaves no draft, if the sheet no longer has these contents.
 fn draft(folder: io.Folder, store: io.Folder, name: Str, digest: Digest) -> Bool {
+  claim if succeeds and result {
+    last sheets.read_hashed returned written and written == digest
+  }
+
   path = "{drafts_name}/{digest}"
   store.stage_with(path, at: path, durable: false, fill: add => {
     if sheets.read_hashed(folder.open(name), add) != digest { fail folder.error(name, :changed) }

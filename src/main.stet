@@ -69,13 +69,28 @@ claim before records.save_register(_, set) {
     and (Register.next_set never called or options.first == (set.register.set_number == 1))
 }
 
+// No new set is saved until each of its drawings has a copy.
+claim before records.save_register(_, set) {
+  Register.next_set never called
+    or (last copies.keep(_, _, copied, _) returned none
+      and every name, sheet in set.register.sheets {
+        if sheet.is_in_set() { copied.get(name) == sheet.version.digest }
+      })
+}
+
+// Only a set that has been made is kept, so a crash leaves nothing that makes the register look
+// old.
+claim before kept_sets.keep(_, register, _) { is_on_disk(register) }
+
 // No transmittal is even composed until the register that it describes has been saved.
 claim before reports.transmittal(register, _) {
   last records.save_register(_, set) returned _ and identical(set.register, register)
 }
 
 // The revision table is made from the register that's on the disk, and never from a pending one.
-claim before records.save_table(_, register) {
+claim before records.save_table(_, register) { is_on_disk(register) }
+
+spec fn is_on_disk(register: Register) -> Bool {
   (last records.save_register(_, set) returned _ and identical(set.register, register))
     or (records.save_register never called
       and last records.latest_set returned latest
