@@ -47,11 +47,12 @@ fn Copies.find_sound(self, folder: io.Folder, digest: Digest) -> Text? {
 }
 
 // A copy that has been found to have its drawing's bytes.
-pub type Checked { path: Text, digest: Digest }
+pub type Checked { path: Text, pub readonly digest: Digest }
 
 // Fails, and names the file, if the drawing has no copy but a damaged one.
 pub fn Copies.check(self, folder: io.Folder, digest: Digest) -> Checked {
   require @has(digest)
+  claim if succeeds { result.digest == digest }
 
   name = @find_sound(folder, digest) else fail damaged(folder, "{folder_path}/{@names[digest][0]}")
   Checked { path: "{folder_path}/{name}", digest }
@@ -59,6 +60,10 @@ pub fn Copies.check(self, folder: io.Folder, digest: Digest) -> Checked {
 
 // A drawing may be too large for memory, so this reads it again. It fails if it has since changed.
 pub fn Checked.pass_on(self, folder: io.Folder, add: fn([u8]) fails io.Error) {
+  claim if succeeds {
+    last sheets.read_hashed returned passed and passed == @digest
+  }
+
   if sheets.read_hashed(folder.open(@path), add) != @digest { fail damaged(folder, @path) }
 }
 

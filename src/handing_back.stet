@@ -8,16 +8,34 @@ import ./kept_sets { KeptSet, Listing }
 import ./records
 import ./register { Digest }
 import ./reports
+import ./sheets
 
 // Prints the drawing that went out under this name and letter.
 pub fn get(top: Path, name: Str, letters: Str) {
   claim never uses files except [files.read]
+
+  // It prints one copy, once that has been checked against what a kept set has for the pair.
+  claim if succeeds {
+    Checked.pass_on.calls.size == 1 and Checked.pass_on returned _
+  }
+
+  claim before Checked.pass_on(checked, _, _) {
+    was_checked(checked.digest) and any kept_sets.load(_, _) returned some(set) {
+      set.listing.sheets.get(name) is some(version)
+        and version.revision.letters == letters.bytes
+        and version.digest == checked.digest
+    }
+  }
 
   folder = open_job(top)
   digest = find_issued(folder, name, letters) else fail no_copy(name, letters)
   stored = copies.list(folder)
   if not stored.has(digest) { fail no_copy(name, letters) }
   stored.check(folder, digest).pass_on(folder, chunk => io.write_stdout(chunk))
+}
+
+spec fn was_checked(digest: Digest) -> Bool {
+  any sheets.digest_of(_, _) returned found { found == digest }
 }
 
 fn no_copy(name: Str, letters: Str) -> error.Error { error.other("no copy of {name} at {letters}") }
@@ -56,6 +74,30 @@ pub fn pack(top: Path, set_number: Int, dest: Path, since: Int?) {
   claim before io.Folder.stage_with(_, _, _, _, _, _, _) { was_empty() }
   claim before io.Folder.save_new(_, _, _, _, _) { was_empty() }
 
+  // It packs only the set's drawings, each under its own name, and none that the builder has.
+  claim before add_sheet(_, name, _, checked) {
+    last load_sets returned (set, held)
+      and set.listing.sheets.get(name) is some(version)
+      and checked.digest == version.digest
+      and held.sheets.get(name)?.revision != version.revision
+  }
+
+  // When its contents are saved, the builder lacks no sheet of the set, and it's all on the disk.
+  claim before io.Folder.save_new(_, file, _, _, _) {
+    file == records.transmittal_name(set_number)
+      or (last load_sets(_, number, earlier) returned (set, held)
+        and number == set_number
+        and earlier == since
+        and every name, version in set.listing.sheets {
+          held.sheets.get(name)?.revision == version.revision or was_packed(name, version.digest)
+        }
+        and any io.Folder.save_new(_, _, saved, _, _) returned _ { saved == set.transmittal }
+        and after add_sheet(_, _, _, _) returned _ { io.Folder.sync_tree(path: "") returned _ }
+        and after io.Folder.save_new(_, _, _, _, _) returned _ {
+          io.Folder.sync_tree(path: "") returned _
+        })
+  }
+
   folder = open_job(top)
   (set, held) = load_sets(folder, set_number, since)
   names = set.listing.differences(held).filter(name => set.listing.sheets.has(name))
@@ -68,8 +110,9 @@ pub fn pack(top: Path, set_number: Int, dest: Path, since: Int?) {
 
   out.make_folders("sheets", durable: false)
   for name, checked in drawings {
-    path = "sheets/{name}"
-    out.stage_with(path, at: path, durable: false, fill: add => checked.pass_on(folder, add))
+    invariant every done, packed in drawings { _rest.has(done) or was_packed(done, packed.digest) }
+
+    add_sheet(out, name, folder, checked)
   }
 
   out.save_new(records.transmittal_name(set_number), set.transmittal, durable: false)
@@ -85,8 +128,37 @@ spec fn was_empty() -> Bool {
   any io.Folder.list_names(_, path) returned names { path == "" and names.is_empty() }
 }
 
+spec fn was_packed(name: Str, digest: Digest) -> Bool {
+  any add_sheet(_, added, _, checked) returned _ { added == name and checked.digest == digest }
+}
+
+fn add_sheet(out: io.Folder, name: Str, folder: io.Folder, checked: Checked) {
+  claim if succeeds {
+    last Checked.pass_on(passed, _, _) returned _ and passed == checked
+  }
+
+  claim before io.Folder.stage_with(_, _, at, _, _, _, _) { at == "sheets/{name}" }
+
+  path = "sheets/{name}"
+  out.stage_with(path, at: path, durable: false, fill: add => checked.pass_on(folder, add))
+}
+
 // A builder who holds no set is like one who holds set 0, which has no sheets.
 fn load_sets(folder: io.Folder, set_number: Int, since: Int?) -> (KeptSet, Listing) {
+  claim if succeeds {
+    any kept_sets.load(_, number) returned some(kept) {
+      number == set_number and identical(kept, result.0)
+    }
+  }
+
+  claim if succeeds and since is some(earlier) {
+    any kept_sets.load(_, number) returned some(kept) {
+      number == earlier and identical(kept.listing, result.1)
+    }
+  }
+
+  claim if succeeds and since is none { result.1.sheets.is_empty() }
+
   loaded = kept_sets.load(folder, set_number)
   var held = Listing { set_number: 0, sheets: Map() }
   if since is some(number) {
@@ -105,6 +177,13 @@ fn load_sets(folder: io.Folder, set_number: Int, since: Int?) -> (KeptSet, Listi
 
 // Finds a sound copy of each of these sheets. If some have no copy, it fails and names them all.
 fn check_copies(folder: io.Folder, listing: Listing, names: [Text]) -> Map<Text, Checked> {
+  claim if succeeds {
+    every name: Text {
+      result.get(name)?.digest
+        == if names.has(name) { listing.sheets.get(name)?.digest } else { none }
+    }
+  }
+
   stored = copies.list(folder)
   missing = names.filter(name => not stored.has(listing.sheets[name].digest))
   if not missing.is_empty() {
@@ -113,7 +192,10 @@ fn check_copies(folder: io.Folder, listing: Listing, names: [Text]) -> Map<Text,
   }
 
   var drawings = Map<Text, Checked>()
-  for name in names {
+  for at, name in names {
+    invariant every done: Text { drawings.has(done) == names[..at].has(done) }
+    invariant every done, checked in drawings { listing.sheets.get(done)?.digest == checked.digest }
+
     drawings[name] = stored.check(folder, listing.sheets[name].digest)
   }
 

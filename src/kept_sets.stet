@@ -18,6 +18,12 @@ pub Listing is Json { is_saved = true }
 pub data KeptSet { listing: Listing, transmittal: List<u8> }
 
 pub fn Listing.of(register: Register) -> Listing {
+  claim result.set_number == register.set_number
+  claim every name: Text {
+    result.sheets.get(name)
+      == if register.is_in_set(name) { register.sheets[name].version } else { none }
+  }
+
   var sheets = Map<Text, Version>()
   for name, sheet in register.sheets {
     if sheet.is_in_set() { sheets[name] = sheet.version }
@@ -28,6 +34,10 @@ pub fn Listing.of(register: Register) -> Listing {
 
 // The names that don't have the same letter in both sets, or are only in one, in order.
 pub fn Listing.differences(self, held: Listing) -> List<Text> {
+  claim every name: Text {
+    result.has(name) == (@sheets.get(name)?.revision != held.sheets.get(name)?.revision)
+  }
+
   names = @sheets.keys() + held.sheets.keys().filter(name => not @sheets.has(name))
   names.filter(name => @sheets.get(name)?.revision != held.sheets.get(name)?.revision).sorted()
 }
@@ -70,6 +80,8 @@ pub fn keep(store: io.Folder, register: Register, transmittal: fn() -> List<u8> 
 
 // Returns none if the set was never issued or kept.
 pub fn load(folder: io.Folder, set_number: Int) -> KeptSet? {
+  claim if succeeds and result is some(set) { set.listing.set_number == set_number }
+
   path = path_of(set_number)
   saved = folder.read(path) catch io.Error { reason: :missing, .. } { return none }
   if decode(saved) is some(set) and set.listing.set_number == set_number { return set }

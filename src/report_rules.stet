@@ -26,6 +26,15 @@ spec fn names_change(cell: Str, sheet: Sheet) -> Bool {
   }
 }
 
+// The row has the name, and its letters in the set that the builder holds and in the packed one.
+spec fn shows_difference(row: [Text], name: Str, set: Listing, held: Listing) -> Bool {
+  row.size == 3
+    and row[0] == name
+    and row[1].bytes == (held.sheets.get(name)?.revision.letters else ['-'])
+    and row[2].bytes == (set.sheets.get(name)?.revision.letters else ['-'])
+    and held.sheets.get(name)?.revision != set.sheets.get(name)?.revision
+}
+
 // A sheet whose name has left the folder since the last set is on the next transmittal, as deleted,
 // or as renamed to a file that's there.
 pub proof fn no_sheet_leaves_unreported(

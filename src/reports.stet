@@ -81,12 +81,26 @@ pub fn pending_names(next: Register) -> List<Text> {
 // Lists what a pack of `set` changes for a builder who has `held`, which is set 0 if they have
 // none.
 pub fn pack_contents(set: Listing, held: Listing) -> Text {
+  claim any unicode.format_table(rows, _) returned laid_out {
+    rows == spell_rows(pack_rows(set, held)) and result.ends_with(laid_out)
+  }
+
   since = if held.set_number == 0 { "" } else { " since set {held.set_number}" }
   "Pack of issue set {set.set_number}{since}\n\n"
     + unicode.format_table(spell_rows(pack_rows(set, held)), [])
 }
 
 fn pack_rows(set: Listing, held: Listing) -> List<List<Text>> {
+  // Below the heading there's a row for each name whose letters differ, and for no other.
+  claim every name: Text {
+    set.sheets.get(name)?.revision == held.sheets.get(name)?.revision
+      or any row in result { shows_difference(row, name, set, held) }
+  }
+
+  claim every at in 1..result.size {
+    result[at].first() is some(name) and shows_difference(result[at], name, set, held)
+  }
+
   var rows: List<List<Text>> = [["Sheet", "Old", "New"]]
   for name in set.differences(held) {
     rows.push([name, letters_in(held, name), letters_in(set, name)])
