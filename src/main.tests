@@ -1834,3 +1834,18 @@ test "a drawing that was saved over before the job caught up is never packed" wi
     expect got("A-101.dwg", "A") is none
   })
 }
+
+test "no set is made while saves that keep a sheet's size and time get between it and its copy"
+    with scenarios {
+  with_office(() => {
+    process = start_command("issue job --first")
+    for count in 1000..1100 {
+      wait(100ms)
+      main_host().edit_disk(disk => { disk.files["job/a.dwg"] = copy "{count}".bytes })
+    }
+
+    expect process.exit_code() == 1 and process.stdout() == ""
+    expect process.stderr().contains(`"job/a.dwg" keeps changing before it can be copied`)
+    expect not has_file("register/register.json") and copy_count() == 1
+  })
+}
