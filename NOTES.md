@@ -1,7 +1,9 @@
 # Notes
 
 ## Open questions
-None.
+- **Should catching up also search backups?** A drawing that has been saved over may survive as
+  A-101.bak, or in a subfolder. That isn't taken as "still in the folder as issued", so it has no
+  copy. Searching would recover more, but would read every backup while any drawing is missing.
 
 ## Rules that must always hold
 1. No revision has an I or an O in it.

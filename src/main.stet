@@ -135,10 +135,10 @@ claim never uses io.Folder.save_new except [
   handing_back.pack,
 ]
 
-// This claims that it renames and removes only drafts, so a copy is never changed or removed.
+// `keep` claims that it renames and removes only drafts, so a copy is never changed or removed.
 claim never uses io.Folder.rename_new except [copies.keep]
 claim never uses io.Folder.remove_tree except [copies.keep]
-claim never uses io.Folder.stage_with except [copies.keep, handing_back.pack]
+claim never uses io.Folder.stage_with except [copies.keep, handing_back.add_sheet]
 
 fn status(top: Path) {
   // It lists what `next_set` makes of the register and the sheets that it read.
