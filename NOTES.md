@@ -1,14 +1,15 @@
 # Notes
 
 ## Open questions
-- **Should catching up also search backups?** A drawing that has been saved over may survive as
-  A-101.bak, or in a subfolder. That isn't taken as "still in the folder as issued", so it has no
-  copy. Searching would recover more, but would read every backup while any drawing is missing.
+- **Should `--at` re-letter a drawing that hasn't changed?** A sheet that's only renamed, or that
+  comes back as it was last issued, has a name that the latest set doesn't. But rule 3 says that it
+  keeps its letter, so `--at` is refused for any other. That also means that a sheet which has
+  already gone out at A can't be put right to D until its drawing changes.
 
 ## Rules that must always hold
 1. No revision has an I or an O in it.
 2. Letters run A to Z, then AA, AB and onward. The next one comes strictly after the current one,
-   and skips nothing but I and O.
+   and skips nothing but I and O. `--at` may take a sheet further on, but never back.
 3. An issue set gives a new revision to exactly the sheets whose contents changed since the previous
    set. Every other sheet keeps its letter.
 4. A sheet that's renamed or deleted is reported, and never silently dropped.
@@ -18,7 +19,7 @@
 8. No set is issued from a register that a transmittal, a kept set or the revision table beside it
    shows to be old.
 9. A letter stays with an issued name, even when sheets are renumbered onto each other's names.
-10. A new sheet starts at A.
+10. A new sheet starts at A, unless `--at` gives it a letter.
 11. Names that differ in case are two sheets.
 12. An edited sheet is followed only from one sheet's name straight to another.
 13. What's handed back under a name and letter is, byte for byte, the drawing that was issued under
@@ -26,6 +27,9 @@
 14. No new set is made until each of its drawings has a copy safely on the disk.
 15. The program never changes or removes an issued drawing's copy.
 16. `get` writes no file, and `pack` writes only in DEST. A pack that has a contents.txt is whole.
+17. A sheet that's named by `--at` goes out at exactly that letter, or no new set is made.
+18. `--at` changes nothing but the letters of the sheets that it names, and names none that the
+    latest set has.
 
 ## Other rules that a user would notice
 - A rename onto a name that left in an earlier set is followed only if that doesn't reuse one of the
@@ -93,7 +97,8 @@
 - `issue` doesn't reread the copy of a drawing that the latest set has. It checks any other copy
   before it uses it again. If that's damaged, it's left as it is, and a good one is made beside it.
 - A drawing of the latest set counts as still in the folder if any sheet has its bytes, or the file
-  with its issued name does, even if that name is now ignored.
+  with its issued name does, even if that name is now ignored. Catching up searches no other backup,
+  and no subfolder.
 - A set is kept after its register is saved and before its transmittal is. If `issue` stops in
   between, `get` and `pack` may have no copy of that set until `issue` has finished it.
 - When a job catches up, the transmittal that's kept is the one in FOLDER/register, as it stands.
@@ -101,3 +106,12 @@
 - A kept set that's damaged stops `pack` if it's SET or N, and `get` if no other set has the pair.
 - `pack` makes and writes nothing until it has found and checked all that it needs. If it's stopped
   after that, DEST has no contents.txt, and has to be emptied before another try.
+- `--at` can't give a letter that has an I or an O (rule 1). It's still one or more capitals, so
+  that exits with 1. An empty SHEET, or a capital that isn't A to Z, is a wrong command line.
+- `--at` has no say in whether a sheet is new, restored or renamed. A restored or renamed one whose
+  drawing has changed can take any letter after its old one (rules 2 and 5). If it hasn't changed,
+  it can only take the letter that it has (rule 3).
+- If several sheets can't be given their letters, each is named.
+- An `issue` that refuses an `--at` has still finished an interrupted set, caught up and made its
+  copies. So if the interrupted set was made with that `--at`, running the command again finishes
+  it, at those letters, and then exits with 1, since the latest set has the name.
