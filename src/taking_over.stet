@@ -1,0 +1,68 @@
+// Brings sheets into a set at the letters that they already have, as `--at` asks. Nothing here uses
+// a port.
+import error
+import ./register { Register, Sheet }
+import ./revision { Revision }
+
+// The letters that `--at` asks for, by sheet. They may not be a revision's.
+pub type Asked = Map<Text, Text>
+
+// Why a sheet can't be given the letter that's asked for.
+type Refusal =
+  | not_a_sheet
+  | in_latest_set
+  | not_a_revision
+  | unchanged(Revision)  // It has to keep this letter.
+  | too_early(Revision)  // This is the first that it could take.
+
+// Returns the next set with the letters that are asked for in place of the usual ones. If any can't
+// be given, it fails and names each such sheet.
+pub fn give_letters(take usual: Register, asked: Asked) -> Register {
+  refused = asked.filter_map(
+    (name, letters) => refusal(usual.sheets.get(name), letters).map(why => (name, why))
+  )
+  if not refused.is_empty() { fail explain(refused, asked) }
+
+  var next = usual
+  for name, letters in asked {
+    next.sheets[name].version.revision = Revision.read(letters) else panic("it wasn't refused")
+  }
+
+  next
+}
+
+// `usual` is the entry that the set would have for the sheet without `--at`.
+fn refusal(usual: Sheet?, letters: Str) -> Refusal? {
+  sheet = usual else return :not_a_sheet
+  if not sheet.is_in_set() { return :not_a_sheet }
+  if sheet.event is :stayed { return :in_latest_set }
+  revision = Revision.read(letters) else return :not_a_revision
+  if revision == sheet.version.revision { return none }
+  if not sheet.has_new_revision() { return :unchanged(sheet.version.revision) }
+
+  // Builders may hold any earlier letter already, and later changes would pass through those again.
+  if revision.is_before(sheet.version.revision) { return :too_early(sheet.version.revision) }
+  none
+}
+
+fn explain(refused: [(Text, Refusal)], asked: Asked) -> error.Error {
+  var message: LogLine = ""
+  for at, (name, why) in refused {
+    if at > 0 { message.add("; ") }
+    message.add("can't issue {name} at {asked[name]}: {why}")
+  }
+
+  error.other(message)
+}
+
+Refusal is Shown {
+  fn text(self) -> LogLine {
+    match self {
+      :not_a_sheet => "it isn't a sheet in the folder"
+      :in_latest_set => "the latest set has that name"
+      :not_a_revision => "no revision has an I or an O"
+      :unchanged(kept) => "its drawing hasn't changed since it went out, so it stays at {kept}"
+      :too_early(first) => "it has gone out before, and its next letter is {first}"
+    }
+  }
+}
