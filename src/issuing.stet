@@ -9,8 +9,9 @@ import ./register { Contents, Register }
 import ./renames { Moves }
 import ./reports
 import ./sheets
+import ./taking_over { Asked }
 
-pub fn issue(top: Path, is_first: Bool) {
+pub fn issue(top: Path, is_first: Bool, asked: Asked = Map()) {
   // It works out one set, from what it reads once it has the lock.
   claim Register.next_set.calls.size <= 1
   claim before records.latest_set(_) { io.Folder.lock(shared: false) returned _ }
@@ -18,7 +19,7 @@ pub fn issue(top: Path, is_first: Bool) {
 
   // It doesn't succeed without issuing the changes that it found.
   claim if succeeds {
-    last Register.next_set returned next
+    last taking_over.give_letters returned next
       and (not next.has_changes()
         or (last records.publish(_, set) returned _ and identical(set.register, next)))
   }
@@ -47,8 +48,8 @@ pub fn issue(top: Path, is_first: Bool) {
 
   copy_ignored(folder, store, register)
   (contents, moves) = read_and_copy(folder, store, register)
-  next = register.next_set(contents, moves)
   sheets.warn_of_links(folder)
+  next = taking_over.give_letters(register.next_set(contents, moves), asked)
   if not next.has_changes() {
     if latest is not none { records.restore_table(store, register) }
     if not was_unfinished { io.write_stdout(reports.pending(next)) }

@@ -12,20 +12,26 @@ import ./records { IssueSet }
 import ./register { Register }
 import ./reports
 import ./sheets
+import ./taking_over { Asked }
 import ./watching
 
 // Keeps the revision letters of a folder of drawing sheets.
 type Command =
   | watch(folder: cli.File)  // keep running, and mark sheets as pending as they're saved
-  | status(folder: cli.File)  // list the sheets that are pending
+  | status(folder: cli.File, Status)  // list the sheets that are pending
   | issue(folder: cli.File, Issue)  // declare an issue set, and print its transmittal
   | get(folder: cli.File, sheet: Text, letter: Text)  // print a drawing as it was issued
   | pack(folder: cli.File, set: SetNumber, dest: cli.File, Pack)  // gather a set as it went out
 
 type SetNumber = Int where it >= 1, "has to be a whole number from 1"
 
+data Status {
+  at: List<cli.AnyText>,  // list a sheet that joins the set at the letter that it already has
+}
+
 data Issue {
-  first: Bool,  // start a new job, by making its first set
+  first: Bool,            // start a new job, by making its first set
+  at: List<cli.AnyText>,  // issue a sheet that joins the set at the letter that it already has
 }
 
 data Pack {
@@ -33,7 +39,8 @@ data Pack {
 }
 
 Command is cli.Cli
-Issue is cli.Cli
+Status is cli.Cli { at as "--at SHEET=LETTER" }
+Issue is cli.Cli { at as "--at SHEET=LETTER" }
 Pack is cli.Cli { since as "--since N" }
 
 // The register is only ever saved as it was just loaded, or as the set that follows that one.
@@ -43,9 +50,12 @@ claim before records.save_register(_, set) inside issuing.issue {
       or is_next_set(set.register, latest))
 }
 
-// It's what `next_set` made of the loaded register, the sheets that were read and the saved moves.
+// It's what `next_set` made of the loaded register, the sheets that were read and the saved moves,
+// once `give_letters` has had it.
 spec fn is_next_set(saved: Register, latest: IssueSet?) -> Bool {
-  last Register.next_set(before, contents, moves) returned next
+  last Register.next_set(before, contents, moves) returned usual
+    and last taking_over.give_letters(given, _) returned next
+    and identical(given, usual)
     and identical(saved, next)
     and saved.has_changes()
     and (if latest is some(loaded) {
@@ -140,10 +150,14 @@ claim never uses io.Folder.rename_new except [copies.keep]
 claim never uses io.Folder.remove_tree except [copies.keep]
 claim never uses io.Folder.stage_with except [copies.keep, handing_back.add_sheet]
 
-fn status(top: Path) {
-  // It lists what `next_set` makes of the register and the sheets that it read.
+fn status(top: Path, asked: Asked) {
+  // It lists what `next_set` makes of the register and the sheets that it read, with the letters
+  // that are asked for.
   claim before reports.pending(listed) {
-    last Register.next_set(before, contents, _) returned next
+    last Register.next_set(before, contents, _) returned usual
+      and last taking_over.give_letters(given, letters) returned next
+      and identical(given, usual)
+      and identical(letters, asked)
       and identical(listed, next)
       and last records.load_register returned loaded
       and identical(before, loaded)
@@ -156,16 +170,24 @@ fn status(top: Path) {
   register = records.load_register(folder)
   contents = scanner.scan(folder).whole_contents()
   sheets.warn_of_links(folder)
-  next = register.next_set(contents, records.load_moves(folder, register))
-  io.write_stdout(reports.pending(next))
+  usual = register.next_set(contents, records.load_moves(folder, register))
+  io.write_stdout(reports.pending(taking_over.give_letters(usual, asked)))
 }
 
-fn run(command: Command) {
+fn Command.at_values(self) -> List<cli.AnyText> {
+  match self {
+    :status(_, options) => options.at
+    :issue(_, options) => options.at
+    :watch(_) | :get(_, _, _) | :pack(_, _, _, _) => []
+  }
+}
+
+fn run(command: Command, asked: Asked) {
   match command {
     :watch(folder) =>
       _ = sockets.until_signal([:int, :term, :hup], 5s, () => watching.watch(folder.path()))
-    :status(folder) => status(folder.path())
-    :issue(folder, options) => issuing.issue(folder.path(), is_first: options.first)
+    :status(folder, _) => status(folder.path(), asked)
+    :issue(folder, options) => issuing.issue(folder.path(), is_first: options.first, asked)
     :get(folder, sheet, letter) => handing_back.get(folder.path(), sheet, letter)
     :pack(folder, set, dest, options) =>
       handing_back.pack(folder.path(), set, dest.path(), options.since)
@@ -178,6 +200,10 @@ fn main() -> u8 {
     return cli.report(cli.invalid("sheet-register", "--since has to be less than SET"))
   }
 
-  run(command) catch e { return io.report(1, "sheet-register: {e}") }
+  asked = taking_over.read_asked(command.at_values()) catch e {
+    return cli.report(cli.invalid("sheet-register", e.message))
+  }
+
+  run(command, asked) catch e { return io.report(1, "sheet-register: {e}") }
   0
 }

@@ -1,11 +1,34 @@
 // Brings sheets into a set at the letters that they already have, as `--at` asks. Nothing here uses
 // a port.
+import cli
 import error
 import ./register { Register, Sheet }
 import ./revision { Revision }
 
 // The letters that `--at` asks for, by sheet. They may not be a revision's.
 pub type Asked = Map<Text, Text>
+
+// Reads the value of each `--at`. A name may have an "=" in it, so the letters follow the last.
+pub fn read_asked(values: [cli.AnyText]) -> Asked {
+  var asked = Asked()
+  for value in values {
+    (name, some(letters)) = value.text().cut_last('=') else fail Mistake.wrong_form
+    if name.is_empty() or not is_capitals(letters) { fail Mistake.wrong_form }
+    if asked.has(name) { fail Mistake.repeated }
+    asked[name] = letters
+  }
+
+  asked
+}
+
+fn is_capitals(text: Str) -> Bool {
+  not text.is_empty() and text.bytes.all(letter => letter is 'A'..='Z')
+}
+
+pub table Mistake | message: LogLine {
+  wrong_form      | "--at takes SHEET=LETTER, with the letter in capitals"
+  repeated        | "--at was given twice for one sheet"
+}
 
 // Why a sheet can't be given the letter that's asked for.
 type Refusal =
