@@ -7,7 +7,7 @@ import server/scenarios {
   run_command, set_disk_fault, start_command, wait, write_file,
 }
 import sha256
-import ./office_model { Name, Office, Step }
+import ./office_model { Name, Office, Step, Wishes }
 import ./renames { Moves }
 
 // Runs a test's commands in an office whose folder has two sheets.
@@ -1084,7 +1084,7 @@ fn change_files(step: Step) {
 
 // Takes the steps in an office that has issued two sheets, and then issues a last set. The
 // watcher's pending list is checked at each pause if `is_list_current`.
-fn check_history(steps: [(Step, Bool)], is_list_current: Bool) -> Office {
+fn check_history(steps: [(Step, Bool)], is_list_current: Bool, wishes: Wishes? = none) -> Office {
   var office = Office.new()
   for name in ["a.dwg", "b.dwg"] { remove_file("job/{name}") }
   opening: List<(Step, Bool)> = [
@@ -1098,7 +1098,13 @@ fn check_history(steps: [(Step, Bool)], is_list_current: Bool) -> Office {
     if step is :issue {
       if pauses { wait(1s) }
       listed = read_file("job/register/pending.txt") else panic("the watcher writes the list")
-      result = run_command(issue_command(is_first: office.revision_rows().is_empty()))
+      command = issue_command(is_first: office.revision_rows().is_empty())
+      if wishes is some(tried) {
+        check_wishes(edit office, command, tried)
+        continue
+      }
+
+      result = run_command(command)
       expect result.exit_code == 0
       office.receive(result.stdout)
       if pauses and is_list_current { expect rows(listed) == changed_rows(result.stdout) }
@@ -1112,6 +1118,32 @@ fn check_history(steps: [(Step, Bool)], is_list_current: Bool) -> Office {
   }
 
   office
+}
+
+fn at_options(asked: Map<Text, Text>) -> Text {
+  asked.map((name, letters) => " --at {name}={letters}").join("")
+}
+
+// Asks for every wish, and then issues a set with just those that the model grants.
+fn check_wishes(edit office: Office, command: Str, wishes: Wishes) {
+  wait(1s)  // The watcher saves the renames.
+  (granted, refused) = office.sort_wishes(wishes, run_command("status job").stdout)
+  if not refused.is_empty() {
+    options = at_options(granted) + at_options(refused)
+    refusal = run_command("{command}{options}")
+    expect refusal.exit_code == 1 and refusal.stdout == ""
+    expect refusal.stderr.count("can't issue") == refused.size
+    expect refused.all((name, letters) => refusal.stderr.contains("issue {name} at {letters}:"))
+    expect run_command("status job{options}") == refusal
+    expect load_saved().0.set_number == office.set_count()
+  }
+
+  listed = run_command("status job{at_options(granted)}")
+  result = run_command("{command}{at_options(granted)}")
+  expect listed.exit_code == 0 and result.exit_code == 0
+  expect rows(listed.stdout) == changed_rows(result.stdout)
+  office.receive(result.stdout, at: granted)
+  expect revision_rows() == office.revision_rows()
 }
 
 test "over any history, the watcher, status and issue agree with the model" (steps: TimedSteps)
@@ -1975,5 +2007,75 @@ test "the watcher's list takes no letter from status, and goes on from the one t
     expect run_command("issue job --first --at a.dwg=D").exit_code == 0
     write_file("job/a.dwg", "plan and door")
     expect marked_rows() == "a.dwg D E revised"
+  })
+}
+
+test "over any history with --at, each command agrees with the model" (
+  steps: TimedSteps,
+  wishes: Wishes,
+) with scenarios {
+  set_time_limit(120s)
+  with_office(() => {
+    _ = start_command("watch job")
+    wait(1s)
+    office = check_history(steps, is_list_current: false, wishes)
+    for name in Name.all {
+      for letters in ["A", "B", "C", "D", "E"] {
+        expect got(name.name, letters) == office.drawing_sent(name.name, letters)
+      }
+    }
+
+    for set_number in 2..=office.set_count() { check_pack(office, set_number, set_number - 1) }
+  })
+}
+
+test "a sheet that goes while an issue waits isn't left out of a set that asked for it"
+    with scenarios {
+  with_office(() => {
+    process = start_command("issue job --first --at a.dwg=D")
+    wait(200ms)
+    remove_file("job/a.dwg")
+    expect process.wait_for_exit(1m) == 1 and process.stdout() == ""
+    expect not has_file("register/register.json")
+  })
+}
+
+test "of two controllers who bring in one sheet at once, one is refused" with scenarios {
+  with_office(() => {
+    _ = first_rows()
+    write_file("job/c.dwg", "footings")
+    check_concurrent("issue job --at c.dwg=D", each("issue job --at c.dwg=F", "issue job"), reads: [
+      "status job", "get job c.dwg A", "get job c.dwg D", "get job c.dwg F",
+    ])
+  })
+}
+
+test "an interrupted set is finished at its letters, even by a command that's then refused"
+    with scenarios {
+  with_office(() => {
+    _ = first_rows()
+    write_file("job/c.dwg", "footings")
+    second = run_command("issue job --at c.dwg=D").stdout
+    remove_file("job/register/transmittal-002.txt")
+    write_file("job/a.dwg", "plan and door")
+    result = run_command("issue job --at c.dwg=D")
+    expect result.exit_code == 1 and result.stderr.ends_with("the latest set has that name\n")
+    expect result.stdout == second and read_file("job/register/transmittal-002.txt") == second
+    expect load_saved().0.set_number == 2
+  })
+}
+
+test "whatever fails, a sheet that's asked for goes out at its letter and no other" with scenarios {
+  set_time_limit(120s)
+  with_office(() => {
+    _ = first_rows()
+    write_file("job/c.dwg", "footings")
+    simulate(() => { _ = run_command("issue job --at c.dwg=D") })
+    scenarios.power_loss()
+    was_made = load_saved().0.set_number == 2
+    expect run_command("issue job --at c.dwg=D").exit_code == if was_made { 1 } else { 0 }
+    transmittal = read_file("job/register/transmittal-002.txt") else panic("the set is finished")
+    expect changed_rows(transmittal) == "c.dwg - D new"
+    expect got("c.dwg", "D") == "footings" and got("c.dwg", "A") is none
   })
 }

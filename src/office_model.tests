@@ -10,6 +10,11 @@ pub type Step = save(Name, Drawing) | rename(Name, Name) | delete(Name) | issue
 pub type Steps = List<Step> where it.size <= 40
 const alphabet = "ABCDEFGHJKLMNPQRSTUVWXYZ"
 
+// The letters that the controller tries with `--at`, for each name of each set in turn. With these,
+// forty steps still can't take a sheet past Z.
+pub type Wish = a | b | c | d | i
+pub type Wishes = List<Wish?> where 1 <= it.size <= 8
+
 // `issued_as` stays with a file through its renames and edits.
 data File { drawing: Drawing, issued_as: Text? = none }
 data Print { letters: Text, drawing: Drawing }
@@ -48,8 +53,31 @@ pub fn Office.apply(edit self, step: Step) -> Bool {
   true
 }
 
+// Sorts the next set's wishes into those that have to be granted and those that have to be refused.
+// `listed` is the pending list without `--at`, which says what has been renamed.
+pub fn Office.sort_wishes(self, wishes: Wishes, listed: Str) -> (Map<Text, Text>, Map<Text, Text>) {
+  rows = if listed.starts_with("Nothing is pending") { List<Row>() } else { rows_of(listed) }
+  var granted = Map<Text, Text>(), refused = Map<Text, Text>()
+  for at, name in Name.all.map(name => name.name) {
+    wish = wishes[(@sets.size * Name.all.size + at) % wishes.size] else continue
+    letters = wish.name.upper_ascii()
+    source = rows.first_where(row => row.name == name)?.old_name() else name
+    if @can_give(name, letters, source) { granted[name] = letters } else { refused[name] = letters }
+  }
+
+  (granted, refused)
+}
+
+fn Office.can_give(self, name: Str, letters: Str, source: Str) -> Bool {
+  file = @files.get(name) else return false
+  if @last_set.has(name) or not alphabet.contains(letters) { return false }
+  was = @latest_print(source) else return true
+  if file.drawing == was.drawing { letters == was.letters } else { letters > was.letters }
+}
+
 // Checks what `issue` printed, given that the watcher saw every rename, and files the new prints.
-pub fn Office.receive(edit self, printed: Str) {
+// `at` has the letters that it was asked for.
+pub fn Office.receive(edit self, printed: Str, at: Map<Text, Text> = Map()) {
   drawings = Map.of_pairs(@files.map((name, file) => (name, file.drawing)))
   expect printed.starts_with("Nothing is pending") == (drawings == @last_set)
   if drawings == @last_set { return }
@@ -57,7 +85,7 @@ pub fn Office.receive(edit self, printed: Str) {
   rows = rows_of(printed)
   sent = rows.filter(row => row.change != "deleted")
   expect sent.map(row => row.name) == @files.keys().sorted()
-  for row in sent { @check_letters(row) }
+  for row in sent { @check_letters(row, at.get(row.name)) }
   @check_departures(rows)
   for name, file in @files { @check_rename(rows, name, file) }
 
@@ -128,16 +156,17 @@ fn Row.old_name(self) -> Str? { @change.cut_text("renamed from ").1 }
 
 fn Office.latest_print(self, name: Str) -> Print? { @prints.get(name)?.last() }
 
-fn Office.check_letters(self, row: Row) {
+fn Office.check_letters(self, row: Row, asked: Str?) {
   drawing = @files[row.name].drawing
   was = @latest_print(row.old_name() else row.name) else {
-    expect (row.old_letters, row.new_letters, row.change) == ("-", "A", "new")
+    expect (row.old_letters, row.new_letters, row.change) == ("-", asked else "A", "new")
     return
   }
 
   later = alphabet.cut_text(was.letters).1 else panic("the letter was checked when it was sent")
   expect row.old_letters == was.letters
-  expect row.new_letters == if drawing == was.drawing { was.letters[..] } else { later[..1] }
+  usual = if drawing == was.drawing { was.letters[..] } else { later[..1] }
+  expect row.new_letters == (asked else usual)
   expect row.change.starts_with("revised") == (drawing != was.drawing)
   if row.old_name() is not none {
     expect not @last_set.has(row.name)
