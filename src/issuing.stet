@@ -17,10 +17,12 @@ pub fn issue(top: Path, is_first: Bool, asked: Asked = Map()) {
   claim before records.latest_set(_) { io.Folder.lock(shared: false) returned _ }
   claim before sheets.read_settled(_) { io.Folder.lock(shared: false) returned _ }
 
-  // It doesn't succeed without issuing the changes that it found.
+  // It doesn't succeed without issuing the changes that it found, and any letter that's asked for.
   claim if succeeds {
-    last taking_over.give_letters returned next
-      and (not next.has_changes()
+    last Register.next_set returned usual
+      and last taking_over.give_letters(given, _) returned next
+      and identical(given, usual)
+      and ((not usual.has_changes() and asked.is_empty())
         or (last records.publish(_, set) returned _ and identical(set.register, next)))
   }
 

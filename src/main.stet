@@ -79,6 +79,18 @@ claim before records.save_register(_, set) {
     and (Register.next_set never called or options.first == (set.register.set_number == 1))
 }
 
+// A new set has each sheet that `--at` names at that letter, and no other letter is given.
+claim before records.save_register(_, set) {
+  Register.next_set never called
+    or (last cli.read<Command> returned command
+      and command is :issue(_, options)
+      and last taking_over.read_asked(values) returned asked
+      and values == options.at
+      and taking_over.has_letters(set.register, asked)
+      and last taking_over.give_letters(_, given) returned _
+      and identical(given, asked))
+}
+
 // No new set is saved until each of its drawings has a copy.
 claim before records.save_register(_, set) {
   Register.next_set never called

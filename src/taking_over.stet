@@ -1,8 +1,11 @@
 // Brings sheets into a set at the letters that they already have, as `--at` asks. Nothing here uses
 // a port.
+part taking_over_rules
+
 import cli
 import error
-import ./register { Register, Sheet }
+import ./register { Contents, Register, Sheet, Version }
+import ./renames { Moves }
 import ./revision { Revision }
 
 // The letters that `--at` asks for, by sheet. They may not be a revision's.
@@ -10,6 +13,19 @@ pub type Asked = Map<Text, Text>
 
 // Reads the value of each `--at`. A name may have an "=" in it, so the letters follow the last.
 pub fn read_asked(values: [cli.AnyText]) -> Asked {
+  // No value is dropped or overridden, and none is made up.
+  claim if succeeds {
+    every value in values {
+      any name, letters in result { spells(value.text(), name, letters) }
+    }
+  }
+
+  claim if succeeds {
+    every name, letters in result {
+      any value in values { spells(value.text(), name, letters) }
+    }
+  }
+
   var asked = Asked()
   for value in values {
     (name, some(letters)) = value.text().cut_last('=') else fail Mistake.wrong_form
@@ -41,6 +57,18 @@ type Refusal =
 // Returns the next set with the letters that are asked for in place of the usual ones. If any can't
 // be given, it fails and names each such sheet.
 pub fn give_letters(take usual: Register, asked: Asked) -> Register {
+  claim succeeds == every name, letters in asked { may_give(old usual, name, letters) }
+  claim if succeeds {
+    has_letters(result, asked) and is_otherwise_same(result, old usual, asked)
+  }
+
+  claim if asked.is_empty() { succeeds and identical(result, old usual) }
+
+  // Asking for a letter neither makes nor cancels a set, and it's refused if there's none to make.
+  claim if succeeds {
+    result.has_changes() == (old usual).has_changes() and (asked.is_empty() or result.has_changes())
+  }
+
   refused = asked.filter_map(
     (name, letters) => refusal(usual.sheets.get(name), letters).map(why => (name, why))
   )
