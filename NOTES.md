@@ -3,8 +3,8 @@
 ## Open questions
 - **Should `--at` re-letter a drawing that hasn't changed?** A sheet that's only renamed, or that
   comes back as it was last issued, has a name that the latest set doesn't. But rule 3 says that it
-  keeps its letter, so `--at` is refused for any other. That also means that a sheet which has
-  already gone out at A can't be put right to D until its drawing changes.
+  keeps its letter, so `--at` is refused for any other. So a sheet that has already gone out at A
+  can't be put right to D by leaving it out of one set and bringing it back as it was.
 
 ## Rules that must always hold
 1. No revision has an I or an O in it.
