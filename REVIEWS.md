@@ -86,3 +86,97 @@ in the program, and README.md now says that these parts are only tested.
 - A copy is saved under the wrong name.
 - A set is kept with no sheets, and with another text as its transmittal.
 - contents.txt has its Old and New columns swapped.
+
+## 7 January 2027, second review, at 4bb71d6
+I found three more bugs. Each sends out a wrong transmittal with no warning, and did so five times
+out of five. None loses a drawing or reuses a letter. The code hasn't changed since the review
+above, so its two bugs are still open.
+
+### Bugs
+Each begins with this job:
+
+    mkdir job; echo plan > job/A-101.dwg; echo section > job/A-102.dwg
+    sheet-register issue job --first --at A-101.dwg=D --at A-102.dwg=K
+
+**1. After one sheet is renamed over another by mistake, and both are put back, a later rename loses
+the sheet's letter or takes the other's.** The watcher runs throughout, and is idle.
+
+    timeout 10 sheet-register watch job & sleep 1
+    mv job/A-102.dwg job/A-101.dwg
+    sheet-register get job A-101.dwg D > job/A-101.dwg
+    sheet-register get job A-102.dwg K > job/A-102.dwg
+    sheet-register issue job    # Nothing is pending
+    mv job/A-101.dwg job/A-201.dwg; echo door >> job/A-201.dwg; sleep 3
+    sheet-register issue job
+
+- Right answer: `A-201.dwg  D  E  revised, renamed from A-101.dwg`, which it gives without the
+  mistake. The folder was just as issued, and the watcher then saw A-101.dwg go straight to its new
+  name. NOTES.md says that a letter stays with an issued name, and that a name that's filled again
+  is still the same sheet.
+- What it did: `A-101.dwg  D  -  deleted` and `A-201.dwg  -  A  new`.
+- With `rm job/A-102.dwg` in place of the `echo`, it issued the unedited plan as the next revision of
+  the section, against rule 3: `A-201.dwg  K  L  revised, renamed from A-102.dwg`.
+
+**2. Sheets that are only renamed get wrong letters if a watcher saw just the first of the renames.**
+
+    timeout 3 sheet-register watch job & sleep 1
+    mv job/A-101.dwg job/A-201.dwg; wait    # The watcher stops
+    mv job/A-201.dwg job/A-202.dwg; mv job/A-102.dwg job/A-201.dwg
+    sheet-register issue job
+
+- Right answer: `A-201.dwg  K  K  renamed from A-102.dwg` and
+  `A-202.dwg  D  D  renamed from A-101.dwg`, which `status` lists once moves.json is removed. Nothing
+  was edited or deleted, and neither new name had been issued. SPEC.md says that such sheets keep
+  their letters, and README.md says that `issue` is right whether or not `watch` is running.
+- What it did: `A-102.dwg  K  -  deleted`, `A-201.dwg  D  E  revised, renamed from A-101.dwg` and
+  `A-202.dwg  -  A  new`. So the section went out as the plan's next revision, and the plan at A.
+
+**3. A sheet that's in the middle of being saved through a temporary file goes out as deleted.** It
+happens if the drafter's program moves the old file to its backup first, and the save outlasts the
+half second.
+
+    mv job/A-101.dwg job/A-101.bak
+    (for i in $(seq 20); do echo $i; sleep 0.1; done > job/A-101.tmp
+     mv job/A-101.tmp job/A-101.dwg) &
+    sheet-register issue job
+
+- Right answer: wait, and issue `A-101.dwg  D  E  revised`, as it does if the same save writes
+  straight to A-101.dwg. NOTES.md says that `issue` waits until the folder has been still for half a
+  second, and a file in it was being written ten times a second.
+- What it did: it made set 2 at once, with `A-101.dwg  D  -  deleted` as its only change. The sheet
+  is then pending as "revised, restored", so its letters are safe, but builders have been told that
+  it's withdrawn.
+
+### For the owner to decide
+- **Should it warn when two edited files have left one name?** NOTES.md lets either carry on the
+  letters. I renamed A-101.dwg to A-201.dwg and edited it, then saved another drawing as A-101.dwg
+  and renamed that to A-301.dwg. `status` gave A-201.dwg the E. Once I renamed A-201.dwg to
+  A-202.dwg, the other drawing had the E and the real sheet an A, though the watcher saw it all.
+- **Should a watcher whose log isn't being read still save renames?** With 3,000 pending sheets and
+  its log piped to a reader that had paused, as `less` does, a sheet that was renamed and edited was
+  still listed as deleted and new three seconds later. NOTES.md only excuses a watcher that's
+  suspended or can't save.
+- **Should there be a way to mend a copy without declaring a set?** README.md's cure for a damaged
+  copy is to remove it and run `issue`. That also issued a drafter's pending edit as set 3. README.md
+  only warns of this for catching up.
+- **Should a filed transmittal be printed again along with the next one?** README.md says that it
+  is. So if each is filed as it goes out, `issue job > sent.txt` has the old set's transmittal first,
+  and the new one below it.
+
+### What else I tried, and found right
+- The built program with a kill or an I/O error at each of its file calls in turn: 493 runs of
+  `issue --at` and 374 of `pack`. Each set was finished once, at the right letters, and each pack
+  that had a contents.txt was whole.
+- "Without `--at`, every answer is as before": 100 random histories, with 841 sets, gave the same
+  answers from `status`, `issue`, `get` and `pack` as the build at 1de084f. So did the same jobs when
+  they were begun by the build at 09fb503, which kept no drawings, and then caught up.
+- FOLDER as `.`, `..` and names with spaces, newlines or bytes that aren't UTF-8. DEST as `.` or
+  several folders deep, `--since` in each position, a removed working folder and closed outputs.
+  `issue` with its output sent into the job is refused, and names that file.
+- The watcher under `nohup`, and on one core with a 100 GB sheet. It exits with 1 at the next change
+  if a folder above the job is moved or the link to it is repointed, and it doesn't recreate a job
+  that's removed. A sheet that another program holds a lease on, as Samba may, is issued.
+- 151 sets of 5,000 sheets, where the oldest `get` took 0.3 s, and a table of 20,000 rows saved with
+  semicolons, with an unclosed quote or as UTF-16.
+- One case was slow, but I don't think that a real job has it: `status` took 50 s when 20,000 sheets
+  with the same bytes were all renamed onto withdrawn names that had later letters.
