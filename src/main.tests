@@ -2079,3 +2079,68 @@ test "whatever fails, a sheet that's asked for goes out at its letter and no oth
     expect got("c.dwg", "D") == "footings" and got("c.dwg", "A") is none
   })
 }
+
+// Runs a test's commands on a job that was taken over with its plan at D and its section at K.
+fn with_taken_over_job(scene: fn()) {
+  files: List<(Str, [u8])> = [("job/A-101.dwg", "plan\n"), ("job/A-102.dwg", "section\n")]
+  scenarios.run(main, autostart: false, files: files, () => {
+    expect run_command("issue job --first --at A-101.dwg=D --at A-102.dwg=K").exit_code == 0
+    scene()
+  })
+}
+
+const both_renamed = "A-201.dwg K K renamed from A-102.dwg; A-202.dwg D D renamed from A-101.dwg"
+
+test "unedited sheets keep their letters if the watcher saw only the first rename" with scenarios {
+  with_taken_over_job(() => {
+    watcher = start_command("watch job")
+    wait(1s)
+    rename("A-101.dwg", "A-201.dwg")
+    watcher.signal(:term)
+    expect watcher.wait_for_exit(1s) == 0
+    rename("A-201.dwg", "A-202.dwg")
+    rename("A-102.dwg", "A-201.dwg")
+    expect run_command("issue job --at A-202.dwg=E") == refusal_report(
+      "A-202.dwg at E: its drawing hasn't changed since it went out, so it stays at D"
+    )
+    expect issue_rows() == both_renamed
+  })
+}
+
+// Lists what's pending when the folder has just these sheets, and the watcher has saved these
+// renames. Each is written as in "201=plan" or "201=101".
+fn pending_rows(sheets: Str, seen: Str) -> Text {
+  for name in ["A-101.dwg", "A-102.dwg"] { remove_file("job/{name}") }
+  for word in sheets.words() {
+    (number, some(drawing)) = word.cut('=') else panic("each sheet has a drawing")
+    write_file("job/A-{number}.dwg", "{drawing}\n")
+  }
+
+  pairs = seen.words().map(word => "\"A-{word.replace("=", `.dwg": "A-`)}.dwg\"").join(", ")
+  write_file("job/register/moves.json", "\{\"after_set\": 1, \"issued_names\": \{{pairs}}}")
+  rows(run_command("status job").stdout)
+}
+
+test "a file with a missing sheet's drawing is that sheet, whatever the watcher took it for"
+    with scenarios {
+  with_taken_over_job(() => {
+    expect pending_rows("201=plan", seen: "201=102")
+      == "A-102.dwg K - deleted; A-201.dwg D D renamed from A-101.dwg"
+    expect pending_rows("201=section 202=plan", seen: each("201=101", "201=101 202=102"))
+      == both_renamed
+  })
+}
+
+test "a watched sheet that's edited carries on its letters, unless another sheet needs its file"
+    with scenarios {
+  with_taken_over_job(() => {
+    (sheets, seen, other) = each(
+      ("102=section 201=door 301=plan", "201=101", "A-301.dwg - A new"),
+      ("201=section 202=section", "201=101 202=102", "A-202.dwg K K renamed from A-102.dwg"),
+      ("201=section 202=section", "201=101", "A-202.dwg K K renamed from A-102.dwg"),
+      ("201=section 202=stair", "201=101 202=102", "A-202.dwg K L revised, renamed from A-102.dwg"),
+    )
+
+    expect pending_rows(sheets, seen) == "A-201.dwg D E revised, renamed from A-101.dwg; {other}"
+  })
+}
