@@ -115,6 +115,29 @@ pub fn Register.next_set(self, contents: Contents, moves: Moves = Moves {}) -> R
     }
   }
 
+  // Whatever the watcher saw, a deleted sheet's drawing goes out as nothing but another sheet that
+  // was issued with it.
+  claim every from, sheet in result.sheets {
+    every to, arrival in result.sheets {
+      if sheet.event is :deleted
+          and @may_rename(contents, from, to)
+          and renames.is_alike(self, contents, from, to) {
+        arrival.event is :renamed_from(other) and renames.is_alike(self, contents, other, to)
+      }
+    }
+  }
+
+  // Whatever it saw, sheets that have only been renamed keep their drawings' letters.
+  claim if renames.is_only_renamed(self, contents) {
+    every name, sheet in result.sheets {
+      if contents.has(name) and not @is_in_set(name) {
+        sheet.event is :renamed_from(from)
+          and renames.is_alike(self, contents, from, name)
+          and not sheet.has_new_revision()
+      }
+    }
+  }
+
   pairs = renames.find(self, contents, moves)
   var sheets = Map<Text, Sheet>()
   for name in @sheets.keys() + contents.keys().filter(name => not @sheets.has(name)) {

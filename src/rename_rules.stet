@@ -8,6 +8,20 @@ pub spec fn is_alike(register: Register, contents: Contents, from: Str, to: Str)
   register.sheets.get(from) is some(sheet) and contents.get(to) == sheet.version.digest
 }
 
+// Each file whose name is new to the set has the drawing of a sheet that may take that name, and no
+// two of them have the same drawing.
+pub spec fn is_only_renamed(register: Register, contents: Contents) -> Bool {
+  every to, digest in contents {
+    register.is_in_set(to)
+      or ((any from, _ in register.sheets {
+        register.may_rename(contents, from, to) and is_alike(register, contents, from, to)
+      })
+        and every other, drawing in contents {
+          register.is_in_set(other) or other == to or drawing != digest
+        })
+  }
+}
+
 spec fn fits(
   register: Register,
   contents: Contents,

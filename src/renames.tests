@@ -41,3 +41,27 @@ test "over any history, --at is granted or refused as the model says" (
 test "an unchanged sheet keeps its letter, even if another file has left its name too" {
   check_history([:rename(:a, :c), :save(:a, :detail), :rename(:a, :d), :rename(:c, :e)])
 }
+
+type Issued = a | b | c | d
+type Unissued = p | q | r | s | t
+
+// Each step renames a sheet, if the name is free, and says whether a watcher saw it.
+test "sheets that are only renamed keep their letters, whichever renames were seen" (
+  steps: List<(Issued, Unissued, Bool)>,
+) {
+  // A sheet's drawing is the name that it was issued under.
+  var names = Map.of(Issued.all, sheet => ("{sheet.name}", "{sheet.name}")), moves = Moves {}
+  asked = Map.of(Issued.all, sheet => ("{sheet.name}", sheet.name.upper_ascii()))
+  register = give_letters(Register {}.next_set(names), asked)
+  for (sheet, to, is_seen) in steps {
+    if names.values().has(to.name) { continue }
+    if is_seen { moves.follow(register, names[sheet.name], to.name) }
+    names[sheet.name] = to.name
+  }
+
+  next = register.next_set(Map.of_pairs(names.map((drawing, name) => (name, drawing))), moves)
+  for issued_name, name in names {
+    expect next.sheets[name].version == register.sheets[issued_name].version
+    expect name == issued_name or next.sheets[name].event == :renamed_from(issued_name)
+  }
+}
