@@ -30,6 +30,8 @@
 17. A sheet that's named by `--at` goes out at exactly that letter, or no new set is made.
 18. `--at` changes nothing but the letters of the sheets that it names, and names none that the
     latest set has.
+19. Sheets with different drawings that are only renamed, to names never issued, keep their letters,
+    however many of the renames a watcher saw.
 
 ## Other rules that a user would notice
 - A rename onto a name that left in an earlier set is followed only if that doesn't reuse one of the
@@ -52,6 +54,10 @@
   drawing as A-203.dwg, and it's issued as "revised, renamed from A-103.dwg".
 - If the watcher sees two files leave one sheet's name, one that still has the issued contents
   carries on its letters. If both or neither has, either one may.
+- A file that holds exactly the drawing of a sheet that would otherwise be called deleted is that
+  sheet, whichever edited sheet the watcher took it for. So are files that the watcher has mixed up
+  among themselves. The rules for issued names still apply.
+- A watched sheet that really is edited carries on its letters, even beside an untouched copy.
 - A copy of a sheet is a new sheet, as long as the original's name is still there.
 - If nothing is pending, `issue` says so, makes no set and exits with 0. It writes revisions.csv
   again if that's missing, and otherwise leaves it as it is. A rename or a deletion alone is enough

@@ -88,6 +88,7 @@ pub fn Office.receive(edit self, printed: Str, at: Map<Text, Text> = Map()) {
   for row in sent { @check_letters(row, at.get(row.name)) }
   @check_departures(rows)
   for name, file in @files { @check_rename(rows, name, file) }
+  for row in rows { @check_deletion(rows, row) }
 
   for row in sent {
     print = Print { letters: row.new_letters, drawing: drawings[row.name] }
@@ -189,7 +190,25 @@ fn Office.check_departures(self, rows: [Row]) {
 fn Office.check_rename(self, rows: [Row], name: Str, file: File) {
   from = file.issued_as else return
   if @files.has(from) or @prints.has(name) { return }
+
+  // Once it's edited to be just like another missing sheet, it's that one, if there's no spare
+  // file.
+  is_taken = rows.any(row => row.name == name and row.change.starts_with("renamed from"))
+  has_spare = rows.any(row => row.change == "new" and @files[row.name].drawing == file.drawing)
+  if file.drawing != @last_set[from] and is_taken and not has_spare { return }
+
   row = rows.first_where(row => row.old_name() == from) else panic("{from} was renamed to {name}")
   if not @contested.has(from) { expect row.name == name }
   if file.drawing == @last_set[from] { expect row.new_letters == row.old_letters }
+}
+
+// A deleted sheet's drawing isn't under a name that was never issued, except as another sheet's
+// own.
+fn Office.check_deletion(self, rows: [Row], deletion: Row) {
+  if deletion.change != "deleted" { return }
+  for row in rows {
+    if not @prints.has(row.name) and @files[row.name].drawing == @last_set[deletion.name] {
+      expect row.change.starts_with("renamed from")
+    }
+  }
 }

@@ -105,29 +105,19 @@ pub fn Register.next_set(self, contents: Contents, moves: Moves = Moves {}) -> R
     }
   }
 
-  // A sheet that could be followed in either way isn't called deleted, unless another got the file.
-  claim every from, sheet in result.sheets {
-    every to, arrival in result.sheets {
-      if sheet.event is :deleted and @may_rename(contents, from, to) {
-        not moves.was_seen(from, to)
-          and (arrival.event is :renamed_from(_) or not renames.is_alike(self, contents, from, to))
-      }
-    }
-  }
-
-  // Whatever the watcher saw, a deleted sheet's drawing goes out as nothing but another sheet that
-  // was issued with it.
+  // A sheet that could be followed in either way isn't called deleted, unless the file went to
+  // another sheet that was issued with just those contents.
   claim every from, sheet in result.sheets {
     every to, arrival in result.sheets {
       if sheet.event is :deleted
-          and @may_rename(contents, from, to)
-          and renames.is_alike(self, contents, from, to) {
+          and renames.is_allowed(self, contents, from, to)
+          and (moves.was_seen(from, to) or renames.is_alike(self, contents, from, to)) {
         arrival.event is :renamed_from(other) and renames.is_alike(self, contents, other, to)
       }
     }
   }
 
-  // Whatever it saw, sheets that have only been renamed keep their drawings' letters.
+  // Whatever the watcher saw, sheets that have only been renamed keep their drawings' letters.
   claim if renames.is_only_renamed(self, contents) {
     every name, sheet in result.sheets {
       if contents.has(name) and not @is_in_set(name) {

@@ -13,24 +13,160 @@ pub spec fn is_alike(register: Register, contents: Contents, from: Str, to: Str)
 pub spec fn is_only_renamed(register: Register, contents: Contents) -> Bool {
   every to, digest in contents {
     register.is_in_set(to)
-      or ((any from, _ in register.sheets {
-        register.may_rename(contents, from, to) and is_alike(register, contents, from, to)
-      })
+      or ((any from, _ in register.sheets { fits(register, contents, from, to) })
         and every other, drawing in contents {
           register.is_in_set(other) or other == to or drawing != digest
         })
   }
 }
 
-spec fn fits(
+// A proof can't tell that `may_rename` returns, since a revision may be of any length.
+pub spec fn is_allowed(register: Register, contents: Contents, from: Str, to: Str) -> Bool {
+  register.may_rename(contents, from, to) returns _ and register.may_rename(contents, from, to)
+}
+
+spec fn fits(register: Register, contents: Contents, from: Str, to: Str) -> Bool {
+  is_allowed(register, contents, from, to) and is_alike(register, contents, from, to)
+}
+
+// Each pair is allowed, and was either seen or has the same contents.
+pub spec fn Renames.is_founded(self, register: Register, contents: Contents, moves: Moves) -> Bool {
+  every from, to in @new_names {
+    is_allowed(register, contents, from, to)
+      and (moves.was_seen(from, to) or is_alike(register, contents, from, to))
+  }
+}
+
+// A sheet that was seen to move to a file with its contents is paired with such a file.
+pub spec fn Renames.has_unedited(
+  self,
+  register: Register,
+  contents: Contents,
+  moves: Moves,
+) -> Bool {
+  every to, from in moves.issued_names {
+    if fits(register, contents, from, to) {
+      @new_names.get(from) is some(chosen)
+        and moves.was_seen(from, chosen)
+        and is_alike(register, contents, from, chosen)
+    }
+  }
+}
+
+// A sheet that was seen to move to this file is paired as it was seen, unless the file has gone to
+// a sheet whose contents it has.
+pub spec fn Renames.respects_move(
+  self,
+  register: Register,
+  contents: Contents,
+  moves: Moves,
+  to: Str,
+) -> Bool {
+  if moves.issued_names.get(to) is some(from) and is_allowed(register, contents, from, to) {
+    (@new_names.get(from) is some(chosen) and moves.was_seen(from, chosen))
+      or @is_unedited(register, contents, to)
+  }
+}
+
+// Each sheet that had this file's contents is in a pair, unless the file has gone to one of them.
+pub spec fn Renames.respects_drawing(
+  self,
+  register: Register,
+  contents: Contents,
+  to: Str,
+) -> Bool {
+  @is_unedited(register, contents, to) or every from, _ in register.sheets {
+    if fits(register, contents, from, to) { @new_names.has(from) }
+  }
+}
+
+pub spec fn Renames.has_all_alike(self, register: Register, contents: Contents) -> Bool {
+  every to, _ in contents {
+    register.is_in_set(to) or @is_unedited(register, contents, to)
+  }
+}
+
+spec fn Renames.is_unedited(self, register: Register, contents: Contents, to: Str) -> Bool {
+  @old_names.get(to) is some(from) and is_alike(register, contents, from, to)
+}
+
+// The rename is allowed, and no sheet that's still missing could have the file for its contents.
+spec fn Renames.is_beyond_doubt(
+  self,
   register: Register,
   contents: Contents,
   from: Str,
   to: Str,
-  allows_edits: Bool,
 ) -> Bool {
-  register.may_rename(contents, from, to)
-    and (allows_edits or is_alike(register, contents, from, to))
+  is_allowed(register, contents, from, to) and every other, _ in register.sheets {
+    if fits(register, contents, other, to) { @new_names.has(other) }
+  }
+}
+
+// What follows once `unedited` has been added to, until no free sheet is like a free file.
+proof fn drawings_come_first(
+  unedited: Renames,
+  renames: Renames,
+  register: Register,
+  contents: Contents,
+) {
+  require every from, to in unedited.new_names {
+    renames.new_names.get(from) == to and fits(register, contents, from, to)
+  }
+
+  require every from, to in renames.new_names {
+    fits(register, contents, from, to) or unedited.is_beyond_doubt(register, contents, from, to)
+  }
+
+  require every to, _ in contents {
+    every from, _ in register.sheets {
+      if fits(register, contents, from, to) {
+        renames.new_names.has(from) or renames.old_names.has(to)
+      }
+    }
+  }
+
+  claim every to: Text { renames.respects_drawing(register, contents, to) }
+  claim if is_only_renamed(register, contents) { renames.has_all_alike(register, contents) }
+
+  prove every to, _ in renames.old_names { renames.respects_drawing(register, contents, to) }
+  prove every to, _ in contents { renames.respects_drawing(register, contents, to) }
+
+  if not is_only_renamed(register, contents) { return }
+  prove every to, _ in contents {
+    every from, other in unedited.new_names {
+      if fits(register, contents, from, to) { other == to }
+    }
+  }
+
+  prove every from, to in renames.new_names { fits(register, contents, from, to) }
+  prove every to, _ in contents {
+    every from, other in renames.new_names {
+      if fits(register, contents, from, to) { other == to }
+    }
+  }
+
+  prove every to, _ in contents {
+    every from, _ in register.sheets {
+      if fits(register, contents, from, to) { renames.old_names.has(to) }
+    }
+  }
+
+  prove every to, _ in contents { register.is_in_set(to) or renames.old_names.has(to) }
+}
+
+// All that holds once the files have been paired by their contents.
+spec fn Renames.is_settled(
+  self,
+  missing: Missing,
+  register: Register,
+  contents: Contents,
+  moves: Moves,
+) -> Bool {
+  lists_missing(missing, register, contents, self)
+    and @is_founded(register, contents, moves)
+    and @has_unedited(register, contents, moves)
+    and every to: Text { @respects_drawing(register, contents, to) }
 }
 
 // Each sheet that could still be paired is listed, and all are under the contents that they had.

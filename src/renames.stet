@@ -40,118 +40,181 @@ pub type Renames {
   claim every to, from in @old_names { @new_names.get(from) == to }
 
 // Pairs each missing sheet with the name that it was seen to move to, or else with a new file that
-// has the same contents. If several are alike, they pair up in order.
+// has the same contents. If several are alike, they pair up in order. The watcher may have missed
+// later renames, so it's in doubt about a file that has another missing sheet's contents.
 pub fn find(register: Register, contents: Contents, moves: Moves) -> Renames {
-  claim every from, to in result.new_names { register.may_rename(contents, from, to) }
-
-  // No rename is made up.
-  claim every from, to in result.new_names {
-    moves.was_seen(from, to) or is_alike(register, contents, from, to)
-  }
-
-  // None is missed. One that was seen comes before one that's only inferred, and an unedited file
-  // before an edited one.
-  claim every to, from in moves.issued_names {
-    if register.may_rename(contents, from, to) {
-      result.new_names.get(from) is some(chosen)
-        and moves.was_seen(from, chosen)
-        and (if is_alike(register, contents, from, to) {
-          is_alike(register, contents, from, chosen)
-        })
-    }
-  }
-
-  claim every from, _ in register.sheets {
-    every to, _ in contents {
-      if register.may_rename(contents, from, to) and is_alike(register, contents, from, to) {
-        result.new_names.has(from) or result.old_names.has(to)
-      }
-    }
-  }
-
-  seen = find_seen(register, contents, moves)
-  var renames = copy seen, missing = missing_by_digest(register, contents, seen)
-  for name, _ in contents {
-    invariant every from, to in seen.new_names { renames.new_names.get(from) == to }
-    invariant every from, to in renames.new_names {
-      register.may_rename(contents, from, to)
-        and (moves.was_seen(from, to) or is_alike(register, contents, from, to))
-    }
-
-    invariant lists_missing(missing, register, contents, renames)
-    invariant every from, _ in register.sheets {
-      every to, _ in contents {
-        if not _rest.has(to)
-            and register.may_rename(contents, from, to)
-            and is_alike(register, contents, from, to) {
-          renames.new_names.has(from) or renames.old_names.has(to)
-        }
-      }
-    }
-
-    renames.pair_with_alike(edit missing, register, contents, name)
-  }
-
-  renames
-}
-
-fn find_seen(register: Register, contents: Contents, moves: Moves) -> Renames {
-  claim every from, to in result.new_names {
-    register.may_rename(contents, from, to) and moves.was_seen(from, to)
-  }
-
-  claim every to, from in moves.issued_names {
-    if register.may_rename(contents, from, to) {
-      result.new_names.get(from) is some(chosen)
-        and (if is_alike(register, contents, from, to) {
-          is_alike(register, contents, from, chosen)
-        })
-    }
-  }
+  // No rename is made up, and none is missed.
+  claim result.is_founded(register, contents, moves)
+  claim result.has_unedited(register, contents, moves)
+  claim every to: Text { result.respects_move(register, contents, moves, to) }
+  claim every to: Text { result.respects_drawing(register, contents, to) }
+  claim if is_only_renamed(register, contents) { result.has_all_alike(register, contents) }
 
   // If two files have left one name, one that's still as it was issued has the better right to it.
-  var renames = Renames {}
-  renames.add_seen(register, contents, moves, allows_edits: false)
-  renames.add_seen(register, contents, moves, allows_edits: true)
+  var renames = find_unedited(register, contents, moves)
+  spec unedited = renames
+  doubted = renames.add_edited(register, contents, moves)
+
+  // The doubted files are handed out last, and those that no sheet needs were really edited.
+  var missing = missing_by_digest(register, contents, renames)
+  names = contents.keys().filter(name => not doubted.has(name)) + doubted.keys()
+  prove every name, _ in contents { names.has(name) }
+  renames.add_alike(edit missing, register, contents, names)
+  proof drawings_come_first(unedited, renames, register, contents)
+  renames.add_doubted(edit missing, register, contents, moves, doubted.keys())
   renames
 }
 
-fn Renames.add_seen(
+// Pairs the sheets that were seen to move to a file that has their contents.
+fn find_unedited(register: Register, contents: Contents, moves: Moves) -> Renames {
+  claim result.has_unedited(register, contents, moves)
+  claim every from, to in result.new_names {
+    moves.was_seen(from, to) and fits(register, contents, from, to)
+  }
+
+  var renames = Renames {}
+  for name, old_name in moves.issued_names {
+    invariant every from, to in renames.new_names {
+      moves.was_seen(from, to) and fits(register, contents, from, to)
+    }
+
+    invariant every to, from in moves.issued_names {
+      if not _rest.has(to) and fits(register, contents, from, to) { renames.new_names.has(from) }
+    }
+
+    if not register.may_rename(contents, old_name, name) { continue }
+    if contents[name] == register.sheets[old_name].version.digest {
+      _ = renames.add(old_name, name)
+    }
+  }
+
+  renames
+}
+
+// Pairs the other sheets that were seen to move, and returns the files that are in doubt.
+fn Renames.add_edited(
   edit self,
   register: Register,
   contents: Contents,
   moves: Moves,
-  allows_edits: Bool,
-) {
+) -> Set<Text> {
   proved require every from, to in @new_names { moves.was_seen(from, to) }
   claim every from, to in (old self).new_names { @new_names.get(from) == to }
   claim every from, to in @new_names {
     (old self).new_names.get(from) == to
-      or (moves.was_seen(from, to) and fits(register, contents, from, to, allows_edits))
+      or (moves.was_seen(from, to) and (old self).is_beyond_doubt(register, contents, from, to))
   }
 
+  claim every name in result { contents.has(name) }
   claim every to, from in moves.issued_names {
-    if fits(register, contents, from, to, allows_edits) { @new_names.has(from) }
+    if register.may_rename(contents, from, to) { result.has(to) or @new_names.has(from) }
   }
 
+  missing = missing_by_digest(register, contents, self)
+  var doubted = Set<Text>()
   for name, old_name in moves.issued_names {
     invariant every from, to in (old self).new_names { @new_names.get(from) == to }
     invariant every from, to in @new_names {
       (old self).new_names.get(from) == to
-        or (moves.was_seen(from, to) and fits(register, contents, from, to, allows_edits))
+        or (moves.was_seen(from, to) and (old self).is_beyond_doubt(register, contents, from, to))
     }
 
     invariant every to, from in moves.issued_names {
-      if not _rest.has(to) and fits(register, contents, from, to, allows_edits) {
-        @new_names.has(from)
+      if not _rest.has(to) and register.may_rename(contents, from, to) {
+        doubted.has(to) or @new_names.has(from)
       }
     }
 
-    if not register.may_rename(contents, old_name, name) { continue }
-    if allows_edits or contents[name] == register.sheets[old_name].version.digest {
-      _ = @add(old_name, name)
+    if @new_names.has(old_name) or not register.may_rename(contents, old_name, name) { continue }
+    if missing.has(contents[name]) { doubted.add(name) } else { _ = @add(old_name, name) }
+  }
+
+  doubted
+}
+
+// Pairs these files by their contents, in order.
+fn Renames.add_alike(
+  edit self,
+  edit missing: Missing,
+  register: Register,
+  contents: Contents,
+  names: [Text],
+) {
+  proved require every name in names { contents.has(name) }
+  proved require lists_missing(missing, register, contents, self)
+  claim lists_missing(missing, register, contents, self)
+  claim every from, to in (old self).new_names { @new_names.get(from) == to }
+  claim every from, to in @new_names {
+    (old self).new_names.get(from) == to or fits(register, contents, from, to)
+  }
+
+  claim every to in names {
+    every from, _ in register.sheets {
+      if fits(register, contents, from, to) { @new_names.has(from) or @old_names.has(to) }
     }
   }
+
+  for name in names { @pair_with_alike(edit missing, register, contents, name) }
+}
+
+// Takes the watcher's word for each of these files that's free, and for each that this frees.
+fn Renames.add_doubted(
+  edit self,
+  edit missing: Missing,
+  register: Register,
+  contents: Contents,
+  moves: Moves,
+  take names: List<Text>,
+) {
+  proved require @is_settled(missing, register, contents, moves)
+  proved require every to: Text {
+    names.has(to) or @respects_move(register, contents, moves, to)
+  }
+
+  claim @is_settled(missing, register, contents, moves)
+  claim every to: Text { @respects_move(register, contents, moves, to) }
+  claim if (old self).has_all_alike(register, contents) { identical(self, old self) }
+
+  while names.pop() is some(name) {
+    invariant @is_settled(missing, register, contents, moves)
+    invariant every to: Text {
+      names.has(to) or @respects_move(register, contents, moves, to)
+    }
+
+    invariant if (old self).has_all_alike(register, contents) { identical(self, old self) }
+
+    if @follow_edit(edit missing, register, contents, moves, name) is some(freed) {
+      names.push(freed)
+    }
+  }
+}
+
+// Gives a free file to the sheet that was seen to move there. If that sheet had been given an
+// untouched copy, this offers the copy to the others, and returns its name.
+fn Renames.follow_edit(
+  edit self,
+  edit missing: Missing,
+  register: Register,
+  contents: Contents,
+  moves: Moves,
+  name: Str,
+) -> Text? {
+  proved require @is_settled(missing, register, contents, moves)
+  claim @is_settled(missing, register, contents, moves)
+  claim if (old self).has_all_alike(register, contents) { identical(self, old self) }
+  claim every to: Text {
+    if to == name or (old self).respects_move(register, contents, moves, to) {
+      result == to or @respects_move(register, contents, moves, to)
+    }
+  }
+
+  sheet = moves.issued_names.get(name) else return none
+  if @old_names.has(name) or not register.may_rename(contents, sheet, name) { return none }
+  if @new_names.get(sheet) is some(had) and moves.issued_names.get(had) == sheet { return none }
+  freed = try @reassign(sheet, name)
+  prove every to: Text { to == freed or @respects_drawing(register, contents, to) }
+  @pair_with_alike(edit missing, register, contents, freed)
+  freed
 }
 
 // The sheets that have left their names and aren't in a pair yet, by the contents that they had.
@@ -249,4 +312,23 @@ fn Renames.add(edit self, old_name: Str, new_name: Str) -> Bool {
   @new_names[old_name] = new_name
   @old_names[new_name] = old_name
   true
+}
+
+// Pairs a sheet with a free file, and returns the one that it had before.
+fn Renames.reassign(edit self, old_name: Str, new_name: Str) -> Text? {
+  proved require not @old_names.has(new_name)
+  claim result == (old self).new_names.get(old_name) and @new_names.get(old_name) == new_name
+  claim every other: Text {
+    other == old_name or @new_names.get(other) == (old self).new_names.get(other)
+  }
+
+  claim every other: Text {
+    other == new_name or result == other or @old_names.get(other) == (old self).old_names.get(other)
+  }
+
+  released = @new_names.swap_remove(old_name)
+  if released is some(name) { _ = @old_names.swap_remove(name) }
+  @new_names[old_name] = new_name
+  @old_names[new_name] = old_name
+  released
 }
