@@ -2144,3 +2144,28 @@ test "a watched sheet that's edited carries on its letters, unless another sheet
     expect pending_rows(sheets, seen) == "A-201.dwg D E revised, renamed from A-101.dwg; {other}"
   })
 }
+
+fn open_and_close(name: Str) {
+  main_host().run_function(() => {
+    _ = io.open_to_write("job/{name}", durable: false) catch e { panic("{e}") }
+  })
+}
+
+const plan_followed = "A-201.dwg D E revised, renamed from A-101.dwg"
+
+test "a rename is followed while another sheet keeps being opened and closed" with scenarios {
+  with_taken_over_job(() => {
+    _ = start_command("watch job")
+    wait(1s)
+    open_and_close("A-102.dwg")
+    rename("A-101.dwg", "A-201.dwg")
+    write_file("job/A-201.dwg", "plan\ndoor\n")
+    process = start_command("issue job")
+    for _ in 0..80 {
+      wait(50ms)
+      open_and_close("A-102.dwg")
+    }
+
+    expect process.exit_code() == 0 and changed_rows(process.stdout()) == plan_followed
+  })
+}

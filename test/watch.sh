@@ -128,3 +128,19 @@ rm batch/survey.e57
 expect_count out 'U-1.dwg .* revised, renamed from T-1.dwg' 1
 kill -TERM $watcher
 wait $watcher
+
+# Nor is one missed while another sheet keeps being opened and closed, though the issue comes at once.
+"$PROGRAM" issue small > out
+echo section > small/b.dwg
+"$PROGRAM" watch small 2> log &
+watcher=$!
+await_row small/register/pending.txt 'b.dwg - A new'
+for _ in $(seq 20); do : >> small/b.dwg; sleep 0.1; done &
+other=$!
+mv small/c.dwg small/d.dwg
+echo 'and a window' >> small/d.dwg
+"$PROGRAM" issue small > out
+wait $other
+expect_count out 'revised, renamed from c.dwg' 1
+kill -TERM $watcher
+wait $watcher
