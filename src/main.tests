@@ -2169,3 +2169,44 @@ test "a rename is followed while another sheet keeps being opened and closed" wi
     expect process.exit_code() == 0 and changed_rows(process.stdout()) == plan_followed
   })
 }
+
+type Bustle = opened | mode_set | saved | created | renamed | backed_up
+type Gap = Int where 1 <= it <= 300  // in milliseconds
+type Bustles = List<(Bustle, Gap)> where 1 <= it.size <= 4
+type Lead = Int where 0 <= it <= 2500  // in milliseconds
+
+// Takes the steps in turn, over and over, for just that long. None of them touches A-101.dwg.
+fn bustle(steps: Bustles, milliseconds: Int) {
+  var left = milliseconds, count = 0
+  while left > 0 {
+    (step, gap) = steps[count % steps.size]
+    match step {
+      :opened => open_and_close("A-102.dwg")
+      :mode_set => set_mode("A-102.dwg", 0o644)
+      :saved => write_file("job/A-102.dwg", "section {count}")
+      :created => write_file("job/S-{count % 3}.dwg", "footings")
+      :renamed => for (from, to) in [("102", "302"), ("302", "102")] {
+        rename("A-{from}.dwg", "A-{to}.dwg")
+      }
+      :backed_up => write_file("job/A-102.bak", "section {count}")
+    }
+
+    wait(1ms * min(gap, left))
+    (left, count) = (left - gap, count + 1)
+  }
+}
+
+test "whatever is happening to other files, a rename is saved before an issue could need it" (
+  steps: Bustles,
+  lead: Lead,
+) with scenarios {
+  set_time_limit(120s)
+  with_taken_over_job(() => {
+    _ = start_command("watch job")
+    wait(1s)
+    bustle(steps, lead)
+    rename("A-101.dwg", "A-201.dwg")
+    bustle(steps, 400)  // An issue that starts now waits for half a second.
+    expect load_saved().1.issued_names.get("A-201.dwg") == "A-101.dwg"
+  })
+}
