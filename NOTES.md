@@ -91,8 +91,8 @@
   SIGTERM or SIGHUP it takes a last look, for up to two seconds, logs each sheet left pending and
   exits with 0. It warns if that wasn't long enough to read every sheet. It exits with 1 if the
   folder is moved or removed.
-- The watcher saves each rename promptly, however long the sheets take to read. If Linux drops
-  events, it warns that renames may have been missed.
+- The watcher saves each rename promptly, however long the sheets take to read and whatever is
+  happening to other files. If Linux drops events, it warns that renames may have been missed.
 - `issue` doesn't wait for a watcher that's suspended or can't save, so that set is made as if there
   were none. A rename that's made while a set is being saved counts toward the next one.
 - pending.txt is only kept up to date while the watcher runs. Its first line says which set it's for.

@@ -20,6 +20,9 @@ import ./sheets { Scanner }
 const pause = 200ms
 const max_gathering = 2s
 
+// This has to leave time to save the renames inside the half second that an issue waits.
+const rename_gathering = 100ms
+
 // Linux doesn't report what other machines write to a network share, so look this often anyway.
 const rescan_interval = 30s
 
@@ -48,32 +51,46 @@ pub fn watch(top: Path) {
 
   // The watch begins before the first look, so that no save can come unseen between the two.
   var tree = file_watch.watch_tree_filtered(top, [], is_skipped)
-  var follower = tasks.uncanceled(forever, () => Follower.start(top))
+  started = tasks.uncanceled(forever, () => Follower.start(top))
 
-  // A look can take minutes, so it's in a task of its own. Meanwhile the changes have to be read
-  // before Linux drops them, and the renames saved before an issue needs them.
-  queue.Queue<Changes>.new(system.no_limit).with_handle(unmarked => {
-    var (_, marker) = tasks.all(
-      () => while not tasks.is_canceled() {
-        changes = gather_changes(edit tree, top, rescan_interval, max_gathering)
-        follower.follow(changes)
-        _ = queue.try_put(unmarked, changes)
-      },
-      () => keep_marking(top, unmarked),
-    )
+  // A look can take minutes, and a save of the renames may wait for the disk, so each is in a task
+  // of its own. Meanwhile the changes have to be read before Linux drops them.
+  queue.Queue<Changes>.new(system.no_limit).with_handle(unfollowed => {
+    queue.Queue<Changes>.new(system.no_limit).with_handle(unmarked => {
+      var (_, follower, marker) = tasks.all(
+        () => while not tasks.is_canceled() {
+          changes = gather_changes(edit tree, top, rescan_interval, max_gathering, unfollowed)
+          _ = queue.try_put(unmarked, changes)
+        },
+        () => keep_following(started, unfollowed),
+        () => keep_marking(top, unmarked),
+      )
 
-    // A rename that was made just before the signal would otherwise be forgotten.
-    tasks.uncanceled(max_last_look, () => {
-      changes = gather_changes(edit tree, top, pause, max_last_look / 2)
-      follower.follow(changes)
-      marker.look_again(queue.drain(unmarked).join([]) + changes)
-      if tasks.is_canceled() {
-        logging.warn("stopped before every sheet was read, so more may be pending", [])
-      }
+      // A rename that was made just before the signal would otherwise be forgotten.
+      tasks.uncanceled(max_last_look, () => {
+        changes = gather_changes(edit tree, top, pause, max_last_look / 2, unfollowed)
+        follower.follow(queue.drain(unfollowed).join([]))
+        marker.look_again(queue.drain(unmarked).join([]) + changes)
+        if tasks.is_canceled() {
+          logging.warn("stopped before every sheet was read, so more may be pending", [])
+        }
+      })
+
+      for name, mark in marker.pending { mark.log("sheet left pending", name) }
     })
-
-    for name, mark in marker.pending { mark.log("sheet left pending", name) }
   })
+}
+
+// Saves the renames as they come, until the task is canceled.
+fn keep_following(
+  take follower: Follower,
+  unfollowed: concurrent fn(take queue.Request<Changes>) -> queue.Response<Changes>,
+) -> Follower {
+  while queue.wait_for_item(unfollowed) and tasks.sleep(rename_gathering) is :woke {
+    follower.follow(queue.drain(unfollowed).join([]))
+  }
+
+  follower
 }
 
 // Takes a first look, and another after each batch of changes, until the task is canceled.
@@ -106,12 +123,13 @@ fn gather_changes(
   top: Path,
   wait: Duration,
   limit: Duration,
+  unfollowed: concurrent fn(take queue.Request<Changes>) -> queue.Response<Changes>,
 ) -> Changes {
-  var changes = next_changes(edit tree, wait)
+  var changes = next_changes(edit tree, wait, unfollowed)
   var latest = copy changes
   tasks.limit_waits(limit, () => {
     while not latest.is_empty() and not latest.any(change => change.kind is :watch_ended) {
-      latest = next_changes(edit tree, pause)
+      latest = next_changes(edit tree, pause, unfollowed)
       changes.extend(latest)
     }
   })
@@ -123,8 +141,16 @@ fn gather_changes(
   changes
 }
 
-fn next_changes(edit tree: file_watch.TreeWatch, wait: Duration) -> Changes {
-  tasks.limit_waits(wait, () => tree.next_skipping(is_skipped)) else []
+// The follower gets the changes at once, since an issue may need a rename before there's a pause.
+// It gets an empty batch too, and then tries again if a save has failed.
+fn next_changes(
+  edit tree: file_watch.TreeWatch,
+  wait: Duration,
+  unfollowed: concurrent fn(take queue.Request<Changes>) -> queue.Response<Changes>,
+) -> Changes {
+  changes = tasks.limit_waits(wait, () => tree.next_skipping(is_skipped)) else []
+  _ = queue.try_put(unfollowed, changes)
+  changes
 }
 
 fn Marker.look_again(edit self, changes: [unix.Change]) {
