@@ -2210,3 +2210,85 @@ test "whatever is happening to other files, a rename is saved before an issue co
     expect load_saved().1.issued_names.get("A-201.dwg") == "A-101.dwg"
   })
 }
+
+// Puts a sheet back as it was issued, as `get` does with its output sent to the file.
+fn put_back(name: Str, letters: Str) {
+  write_file("job/{name}", got(name, letters) else panic("it was issued"))
+}
+
+test "once a rename over another sheet is undone, later renames are followed as usual"
+    with scenarios {
+  with_taken_over_job(() => {
+    watcher = start_command("watch job")
+    wait(1s)
+    rename("A-102.dwg", "A-101.dwg")
+    restarts_at = each(none, some(0), some(1), some(2))
+    for at, (name, letters) in [("A-101.dwg", "D"), ("A-102.dwg", "K")] {
+      if restarts_at == at { restart(watcher) }
+      put_back(name, letters)
+    }
+
+    if restarts_at == 2 { restart(watcher) }
+    expect issue_rows() == ""
+    rename("A-101.dwg", "A-201.dwg")
+    is_edited = each(true, false)
+    is_deleted = each(false, true)
+    if is_edited { write_file("job/A-201.dwg", "plan\ndoor\n") }
+    if is_deleted { remove_file("job/A-102.dwg") }
+    section = if is_deleted { "A-102.dwg K - deleted" } else { "A-102.dwg K K unchanged" }
+    plan = if is_edited { plan_followed } else { "A-201.dwg D D renamed from A-101.dwg" }
+    expect issue_rows() == "{section}; {plan}"
+  })
+}
+
+fn restart(watcher: scenarios.HostProcess) {
+  watcher.signal(:term)
+  expect watcher.wait_for_exit(1s) == 0
+  _ = start_command("watch job")
+  wait(1s)
+}
+
+test "both sheets can be put back while the watcher is stopped" with scenarios {
+  with_taken_over_job(() => {
+    watcher = start_command("watch job")
+    wait(1s)
+    rename("A-102.dwg", "A-101.dwg")
+    wait(1s)
+    watcher.signal(:kill)
+    put_back("A-101.dwg", "D")
+    put_back("A-102.dwg", "K")
+    _ = start_command("watch job")
+    wait(1s)
+    rename("A-101.dwg", "A-201.dwg")
+    write_file("job/A-201.dwg", "plan\ndoor\n")
+    expect changed_rows(run_command("issue job").stdout) == plan_followed
+  })
+}
+
+test "a sheet that's moved on from another's name is still followed from its own" with scenarios {
+  with_taken_over_job(() => {
+    watcher = start_command("watch job")
+    wait(1s)
+    rename("A-102.dwg", "A-101.dwg")
+    if each(false, true) { write_file("job/A-101.dwg", "section\nstair\n") }
+    if each(false, true) { restart(watcher) }
+    rename("A-101.dwg", "A-202.dwg")
+    write_file("job/A-202.dwg", "section\nstair\nrail\n")
+    is_plan_back = each(false, true)
+    if is_plan_back { put_back("A-101.dwg", "D") }
+    plan = if is_plan_back { "A-101.dwg D D unchanged" } else { "A-101.dwg D - deleted" }
+    expect issue_rows() == "{plan}; A-202.dwg K L revised, renamed from A-102.dwg"
+  })
+}
+
+test "a sheet that's still in another's place doesn't take its letters" with scenarios {
+  with_taken_over_job(() => {
+    _ = start_command("watch job")
+    wait(1s)
+    rename("A-102.dwg", "A-101.dwg")
+    put_back("A-102.dwg", "K")
+    rename("A-101.dwg", "A-202.dwg")
+    expect changed_rows(run_command("issue job").stdout)
+      == "A-101.dwg D - deleted; A-202.dwg - A new"
+  })
+}
