@@ -2292,3 +2292,76 @@ test "a sheet that's still in another's place doesn't take its letters" with sce
       == "A-101.dwg D - deleted; A-202.dwg - A new"
   })
 }
+
+type Drafted = a | b | c | d
+type Way = in_place | by_ignored_name | by_sheet_name | by_rename
+
+// The sheets are each renamed over the first of them, or else to the name of the one before. Then
+// each is put back, in the order of `mending`.
+data Mistake { sheets: List<Drafted>, is_shift: Bool, mending: List<(Drafted, Way)> }
+
+type Work = renumber(Drafted) | revise(Drafted) | blunder(Mistake) | pause
+type Works = List<Work> where it.size <= 8
+
+// Makes the mistake and undoes it, which leaves each name with the drawing that it had.
+fn make_and_undo(mistake: Mistake, names: Map<Drafted, Text>) {
+  sheets = Set.of(mistake.sheets).keys()
+  drawings =
+    Map.of(sheets, sheet => (sheet, read_file("job/{names[sheet]}") else panic("it's there")))
+  var lying = Map.of(sheets, sheet => (names[sheet], sheet))
+  for at in 1..sheets.size {
+    to = names[sheets[if mistake.is_shift { at - 1 } else { 0 }]]
+    rename(names[sheets[at]], to)
+    _ = lying.swap_remove(names[sheets[at]])
+    lying[to] = sheets[at]
+  }
+
+  var ways = Map.of_pairs(mistake.mending.filter(((sheet, _)) => sheets.has(sheet)))
+  for sheet in sheets { _ = ways.get_or_insert(sheet, :in_place) }
+  for sheet, way in ways {
+    stray = lying.keys().first_where(name => lying[name] == sheet and name != names[sheet])
+    if way is :by_rename and stray is some(name) {
+      rename(name, names[sheet])
+      _ = lying.swap_remove(name)
+    } else {
+      draft = match way {
+        :by_ignored_name => "mend.tmp"
+        :by_sheet_name => "mend.dwg"
+        :in_place | :by_rename => names[sheet]
+      }
+
+      write_file("job/{draft}", drawings[sheet])
+      if draft != names[sheet] { rename(draft, names[sheet]) }
+    }
+
+    lying[names[sheet]] = sheet
+  }
+}
+
+test "mistakes that have been undone change no transmittal" (works: Works) with scenarios {
+  set_time_limit(120s)
+  with_office(() => {
+    for name in ["c.dwg", "d.dwg"] { write_file("job/{name}", name) }
+    _ = first_rows()
+    _ = start_command("watch job")
+    wait(1s)
+
+    // Each sheet is renamed and edited at the end, so that only the watcher can tell which it is.
+    var names = Map.of(Drafted.all, sheet => (sheet, "{sheet.name}.dwg"))
+    ending = Drafted.all.flat_map(sheet => [Work.renumber(sheet), Work.revise(sheet)])
+    for at, work in works + ending {
+      match work {
+        :renumber(sheet) => {
+          rename(names[sheet], "{sheet.name}{at}.dwg")
+          names[sheet] = "{sheet.name}{at}.dwg"
+        }
+        :revise(sheet) => write_file("job/{names[sheet]}", "edit {at}")
+        :blunder(mistake) => make_and_undo(mistake, names)
+        :pause => wait(1s)
+      }
+    }
+
+    expect issue_rows()
+      == names.map((sheet, name) => "{name} A B revised, renamed from {sheet.name}.dwg").join("; ")
+  })
+}
