@@ -52,6 +52,10 @@
   again between two sets is still the same sheet, whatever the new file holds. That goes for a name
   that the watcher saw it take, too: rename A-103.dwg to A-203.dwg, delete that and save another
   drawing as A-203.dwg, and it's issued as "revised, renamed from A-103.dwg".
+- If one sheet is renamed over another, it's still followed from its own name, whether it's edited
+  there or moved on. Once both are back, later renames are followed as if that hadn't happened.
+  They count as back when a file has been saved under each of the two names, whatever it holds. A
+  watcher that starts after the mistake takes any file under those issued names as saved.
 - If the watcher sees two files leave one sheet's name, one that still has the issued contents
   carries on its letters. If both or neither has, either one may.
 - A file that holds exactly the drawing of a sheet that would otherwise be called deleted is that

@@ -5,6 +5,7 @@ import logging
 import system
 import tasks
 import unix
+import ./overwrites { Overwrites, Sighting }
 import ./records
 import ./register { Register }
 import ./renames { Moves }
@@ -14,19 +15,36 @@ pub type Follower {
   set_number: Int,
   departure: unix.Change? = none,  // the first half of the latest rename
   trail: Trail = Trail {},
+  overwrites: Overwrites,  // as of the saved moves
+  disturbed: Set<Text>,    // names whose next save may put a sheet back
 }
 
-// The renames that have been seen since the follower learned of its set. Each Size is a position
-// among them.
+// What has been seen since the follower learned of its set. Each Size is a position among the
+// sightings.
 type Trail {
-  renames: List<(Text, Text)> = [],
+  sightings: List<Sighting> = [],
   first_unsaved: Size = 0,
   vacated_at: Map<Text, Size> = Map(),  // names that a rename has left, and no file has taken since
   register_saved_at: Size? = none,      // set until the register has been read again
 }
 
 pub fn Follower.start(top: Path) -> Follower {
-  Follower { top, set_number: records.load_register(io.Folder.open_to_read(top)).set_number }
+  folder = io.Folder.open_to_read(top)
+  register = records.load_register(folder)
+  moves = records.load_moves(folder, register)
+  var follower = Follower {
+    top,
+    set_number: register.set_number,
+    overwrites: Overwrites.new(register, moves),
+    disturbed: Set.of(moves.issued_names.keys() + moves.issued_names.values()),
+  }
+
+  // Sheets may have been put back while nothing was watching.
+  for name in follower.overwrites.awaited() {
+    if folder.exists(name) { follower.note_save(name) }
+  }
+
+  follower
 }
 
 pub fn Follower.follow(edit self, changes: [unix.Change]) {
@@ -43,10 +61,16 @@ fn Follower.note(edit self, change: unix.Change) {
   name = system.decode_file_name(change.name)
   match change.kind {
     :moved_away => @departure = change
-    :created => @trail.note_arrival(name)
+    :written => @note_save(name)
+    :created => {
+      @note_save(name)
+      @trail.note_arrival(name)
+    }
     :moved_here => {
       if @departure is some(from) and from.move_id == change.move_id {
-        @trail.note_rename(system.decode_file_name(from.name), name)
+        @note_rename(system.decode_file_name(from.name), name)
+      } else {
+        @note_save(name)
       }
 
       @trail.note_arrival(name)
@@ -59,6 +83,16 @@ fn Follower.note(edit self, change: unix.Change) {
   }
 }
 
+fn Follower.note_rename(edit self, from: Str, to: Str) {
+  for name in [from, to] { @disturbed.add(name) }
+  @trail.note_rename(from, to)
+}
+
+// Only the first save after a rename says anything new, and the trail would grow with the others.
+fn Follower.note_save(edit self, name: Str) {
+  if @disturbed.swap_remove(name) { @trail.sightings.push(:saved(name)) }
+}
+
 fn Follower.save(edit self) {
   folder = io.Folder.open_to_read(@top)
   register = records.load_register(folder)
@@ -66,30 +100,32 @@ fn Follower.save(edit self) {
 
   // A set that's finished after a crash is saved again, and then its moves still stand.
   new_set_at = if register.set_number == @set_number { none } else { @trail.register_saved_at }
-  var (moves, first) = match new_set_at {
-    some(at) => (Moves { after_set: register.set_number }, @trail.first_missed_by(register, at))
-    none => (copy saved, @trail.first_unsaved)
+  var moves = if new_set_at is none { copy saved } else { Moves { after_set: register.set_number } }
+  var (overwrites, first) = match new_set_at {
+    some(at) => (Overwrites.new(register, moves), @trail.first_missed_by(register, at))
+    none => (copy @overwrites, @trail.first_unsaved)
   }
 
-  for (from, to) in @trail.renames[first..] { moves.follow(register, from, to) }
+  for sighting in @trail.sightings[first..] { overwrites.note(edit moves, register, sighting) }
   if moves != saved { records.save_moves(@top, moves) }
+  @overwrites = overwrites
   if new_set_at is not none { (@set_number, @trail) = (register.set_number, Trail {}) }
-  @trail.first_unsaved = @trail.renames.size
+  @trail.first_unsaved = @trail.sightings.size
   @trail.register_saved_at = none
 }
 
 fn Trail.note_rename(edit self, from: Str, to: Str) {
-  @vacated_at[from] = @renames.size
-  @renames.push((from, to))
+  @vacated_at[from] = @sightings.size
+  @sightings.push(:renamed(from, to))
 }
 
 fn Trail.note_arrival(edit self, name: Str) {
   _ = @vacated_at.swap_remove(name)
-  if name == records.register_path { @register_saved_at = @renames.size }
+  if name == records.register_path { @register_saved_at = @sightings.size }
 }
 
 fn Trail.has_news(self) -> Bool {
-  @first_unsaved < @renames.size or @register_saved_at is not none
+  @first_unsaved < @sightings.size or @register_saved_at is not none
 }
 
 // Finds the first rename that came too late for a new set, which was saved at `saved_at`. An issue

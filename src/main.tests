@@ -8,6 +8,7 @@ import server/scenarios {
 }
 import sha256
 import ./office_model { Name, Office, Step, Wishes }
+import ./overwrites { Overwrites }
 import ./renames { Moves }
 
 // Runs a test's commands in an office whose folder has two sheets.
@@ -1073,9 +1074,24 @@ test "a rename is followed while the watcher is busy reading another sheet" with
 // The drafter may go straight on after a step, or give the watcher time to look.
 type TimedSteps = List<(Step, Bool)> where it.size <= 16
 
+// The simulated watch only finds what `write_file` has done later, and after any renames. This
+// makes its events in order.
+fn save_in_place(name: Str, drawing: Str) {
+  main_host()
+    .run_function(
+      () => {
+        file = io.open_to_write("job/{name}", durable: false)
+        file.resize(0)
+        file.write_at(0, drawing)
+      } catch e {
+        panic("{e}")
+      }
+    )
+}
+
 fn change_files(step: Step) {
   match step {
-    :save(name, drawing) => write_file("job/{name.name}", drawing.name)
+    :save(name, drawing) => save_in_place(name.name, drawing.name)
     :rename(from, to) => rename(from.name, to.name)
     :delete(name) => remove_file("job/{name.name}")
     :issue => {}
@@ -1189,14 +1205,20 @@ test "however late the watcher sees a history, it saves just the moves since the
     wait(1s)
     watcher.signal(:stop)
     var office = Office.new(), register = Register {}, expected = Moves {}
+    var overwrites = Overwrites.new(register, expected)
     opening: List<Step> = [:save(:a, :plan), :save(:b, :section), :save(:c, :detail), :issue]
     for step in opening + steps.map(((step, _)) => step) {
       if not office.apply(step) { continue }
       change_files(step)
-      if step is :rename(from, to) { expected.follow(register, from.name, to.name) }
+      if step is :rename(from, to) {
+        overwrites.note(edit expected, register, :renamed(from.name, to.name))
+      }
+
+      if step is :save(name, _) { overwrites.note(edit expected, register, :saved(name.name)) }
       if step is :issue and not issue_rows(is_first: register.set_number == 0).is_empty() {
         register = load_saved().0
         expected = Moves { after_set: register.set_number }
+        overwrites = Overwrites.new(register, expected)
       }
     }
 
@@ -2213,7 +2235,7 @@ test "whatever is happening to other files, a rename is saved before an issue co
 
 // Puts a sheet back as it was issued, as `get` does with its output sent to the file.
 fn put_back(name: Str, letters: Str) {
-  write_file("job/{name}", got(name, letters) else panic("it was issued"))
+  save_in_place(name, got(name, letters) else panic("it was issued"))
 }
 
 test "once a rename over another sheet is undone, later renames are followed as usual"
@@ -2223,7 +2245,8 @@ test "once a rename over another sheet is undone, later renames are followed as 
     wait(1s)
     rename("A-102.dwg", "A-101.dwg")
     restarts_at = each(none, some(0), some(1), some(2))
-    for at, (name, letters) in [("A-101.dwg", "D"), ("A-102.dwg", "K")] {
+    sheets = [("A-101.dwg", "D"), ("A-102.dwg", "K")]
+    for at, (name, letters) in each(sheets, [sheets[1], sheets[0]]) {
       if restarts_at == at { restart(watcher) }
       put_back(name, letters)
     }
@@ -2270,7 +2293,7 @@ test "a sheet that's moved on from another's name is still followed from its own
     watcher = start_command("watch job")
     wait(1s)
     rename("A-102.dwg", "A-101.dwg")
-    if each(false, true) { write_file("job/A-101.dwg", "section\nstair\n") }
+    if each(false, true) { save_in_place("A-101.dwg", "section\nstair\n") }
     if each(false, true) { restart(watcher) }
     rename("A-101.dwg", "A-202.dwg")
     write_file("job/A-202.dwg", "section\nstair\nrail\n")
@@ -2330,7 +2353,7 @@ fn make_and_undo(mistake: Mistake, names: Map<Drafted, Text>) {
         :in_place | :by_rename => names[sheet]
       }
 
-      write_file("job/{draft}", drawings[sheet])
+      save_in_place(draft, drawings[sheet])
       if draft != names[sheet] { rename(draft, names[sheet]) }
     }
 
@@ -2338,8 +2361,7 @@ fn make_and_undo(mistake: Mistake, names: Map<Drafted, Text>) {
   }
 }
 
-test "mistakes that have been undone change no transmittal" (works: Works) with scenarios {
-  set_time_limit(120s)
+fn check_works(works: [Work]) {
   with_office(() => {
     for name in ["c.dwg", "d.dwg"] { write_file("job/{name}", name) }
     _ = first_rows()
@@ -2355,7 +2377,7 @@ test "mistakes that have been undone change no transmittal" (works: Works) with 
           rename(names[sheet], "{sheet.name}{at}.dwg")
           names[sheet] = "{sheet.name}{at}.dwg"
         }
-        :revise(sheet) => write_file("job/{names[sheet]}", "edit {at}")
+        :revise(sheet) => save_in_place(names[sheet], "edit {at}")
         :blunder(mistake) => make_and_undo(mistake, names)
         :pause => wait(1s)
       }
@@ -2364,4 +2386,14 @@ test "mistakes that have been undone change no transmittal" (works: Works) with 
     expect issue_rows()
       == names.map((sheet, name) => "{name} A B revised, renamed from {sheet.name}.dwg").join("; ")
   })
+}
+
+test "mistakes that have been undone change no transmittal" (works: Works) with scenarios {
+  set_time_limit(120s)
+  check_works(works)
+}
+
+test "a sheet can be put back by a rename over one that has already been put back" with scenarios {
+  mending: List<(Drafted, Way)> = [(:d, :in_place), (:c, :by_rename)]
+  check_works([:renumber(:d), :blunder(Mistake { sheets: [:a, :c, :d], is_shift: true, mending })])
 }

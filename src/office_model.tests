@@ -16,7 +16,16 @@ pub type Wish = a | b | c | d | i
 pub type Wishes = List<Wish?> where 1 <= it.size <= 8
 
 // `issued_as` stays with a file through its renames and edits.
-data File { drawing: Drawing, issued_as: Text? = none }
+data File {
+  drawing: Drawing,
+  issued_as: Text? = none,
+  former_names: List<Text> = [],
+  intrusion: Intrusion? = none,
+}
+
+// What has happened since a file was renamed to a name that another had.
+data Intrusion { is_saved_over: Bool = false, is_replaced: Bool = false }
+
 data Print { letters: Text, drawing: Drawing }
 data Row { name: Text, old_letters: Text, new_letters: Text, change: Text }
 
@@ -38,12 +47,19 @@ pub fn Office.contents(self) -> Map<Text, Text> {
 // Takes a drafter's step. Returns false if there's no file to take it on.
 pub fn Office.apply(edit self, step: Step) -> Bool {
   match step {
-    :save(name, drawing) => @files.get_or_insert(name.name, File { drawing }).drawing = drawing
+    :save(name, drawing) => {
+      @files.get_or_insert(name.name, File { drawing }).drawing = drawing
+      @note_save(name.name)
+    }
     :delete(name) => return @files.swap_remove(name.name) is not none
     :rename(from, to) => {
       if from == to { return false }
-      file = @files.swap_remove(from.name) else return false
+      var file = @files.swap_remove(from.name) else return false
       if file.issued_as != from.name { @contested.add(from.name) }
+      if file.issued_as is none { @note_save(to.name) }  // A program may save by way of a draft.
+      file.former_names.push(from.name)
+      was_used = @last_set.has(to.name) or @renamed_onto.has(to.name)
+      file.intrusion = if was_used { Intrusion {} } else { none }
       @renamed_onto.add(to.name)
       @files[to.name] = file
     }
@@ -51,6 +67,21 @@ pub fn Office.apply(edit self, step: Step) -> Bool {
   }
 
   true
+}
+
+// Once an intruder has been saved over, and a name that it left has been saved to, both sheets may
+// have been put back. The file then needn't be followed as the sheet that it was.
+fn Office.note_save(edit self, saved: Str) {
+  for name, edit file in @files {
+    edit intrusion = file.intrusion else continue
+    if name == saved {
+      intrusion.is_saved_over = true
+    } else if file.former_names.has(saved) {
+      intrusion.is_replaced = true
+    }
+
+    if intrusion.is_saved_over and intrusion.is_replaced { file.issued_as = none }
+  }
 }
 
 // Sorts the next set's wishes into those that have to be granted and those that have to be refused.

@@ -31,6 +31,11 @@ pub fn Moves.follow(edit self, register: Register, from: Str, to: Str) {
   }
 }
 
+// The issued name of the sheet that a file at this name would be taken for.
+pub fn Moves.sheet_at(self, register: Register, name: Str) -> Text? {
+  @issued_names.get(name) else (if register.is_in_set(name) { name } else { none })
+}
+
 // Old and new names in pairs, which can be looked up from either side.
 pub type Renames {
   pub readonly new_names: Map<Text, Text> = Map(),

@@ -1,4 +1,5 @@
 import ./office_model { Office, Step, Steps, Wishes }
+import ./overwrites { Overwrites }
 import ./reports
 import ./taking_over { give_letters }
 
@@ -6,9 +7,14 @@ import ./taking_over { give_letters }
 fn check_history(steps: [Step], wishes: Wishes = [none]) {
   opening: List<Step> = [:save(:a, :plan), :save(:b, :section), :issue]
   var office = Office.new(), register = Register {}, moves = Moves {}
+  var overwrites = Overwrites.new(register, moves)
   for step in opening + steps + [:issue] {
     if not office.apply(step) { continue }
-    if step is :rename(from, to) { moves.follow(register, from.name, to.name) }
+    if step is :rename(from, to) {
+      overwrites.note(edit moves, register, :renamed(from.name, to.name))
+    }
+
+    if step is :save(name, _) { overwrites.note(edit moves, register, :saved(name.name)) }
     if step is :issue {
       usual = register.next_set(office.contents(), moves)
       (granted, refused) = office.sort_wishes(wishes, reports.pending(usual))
@@ -20,6 +26,7 @@ fn check_history(steps: [Step], wishes: Wishes = [none]) {
       if next.has_changes() {
         office.receive(reports.transmittal(next, Moment.epoch()), at: granted)
         (register, moves) = (next, Moves {})
+        overwrites = Overwrites.new(register, moves)
       } else {
         office.receive(reports.pending(next))
       }
@@ -40,6 +47,27 @@ test "over any history, --at is granted or refused as the model says" (
 
 test "an unchanged sheet keeps its letter, even if another file has left its name too" {
   check_history([:rename(:a, :c), :save(:a, :detail), :rename(:a, :d), :rename(:c, :e)])
+}
+
+test "a new file under a name that a sheet left by an overwrite isn't taken for that sheet" {
+  check_history([
+    :rename(:a, :b),
+    :rename(:b, :e),
+    :rename(:e, :b),
+    :save(:e, :plan),
+    :rename(:b, :c),
+  ])
+}
+
+test "a sheet that's renamed over another is still followed if a copy leaves its old name" {
+  opening: List<Step> = [
+    :rename(:b, :c),
+    :issue,
+    :rename(:a, :e),
+    :save(:a, :plan),
+    :rename(:c, :d),
+  ]
+  check_history(opening + [:rename(:e, :d), :rename(:a, :c), :save(:d, :section)])
 }
 
 type Issued = a | b | c | d
