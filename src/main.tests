@@ -2397,3 +2397,44 @@ test "a sheet can be put back by a rename over one that has already been put bac
   mending: List<(Drafted, Way)> = [(:d, :in_place), (:c, :by_rename)]
   check_works([:renumber(:d), :blunder(Mistake { sheets: [:a, :c, :d], is_shift: true, mending })])
 }
+
+// The drafter's program writes a draft ten times a second, for this many tenths.
+fn write_draft(name: Str, tenths: Int) {
+  for count in 0..tenths {
+    write_file("job/{name}", "line\n".repeat(count))
+    wait(100ms)
+  }
+}
+
+test "a sheet that's being saved by way of ignored files isn't called deleted" with scenarios {
+  with_taken_over_job(() => {
+    rename("A-101.dwg", "A-101.bak")
+    process = start_command(each("issue job", "status job"))
+    write_draft("A-101.tmp", tenths: 20)
+    rename("A-101.tmp", "A-101.dwg")
+    expect process.wait_for_exit(1m) == 0
+    expect changed_rows(process.stdout()) == "A-101.dwg D E revised"
+  })
+}
+
+test "no sheet is called deleted while an ignored file keeps changing" with scenarios {
+  with_taken_over_job(() => {
+    rename("A-101.dwg", "A-101.bak")
+    process = start_command(each("issue job", "status job"))
+    write_draft("A-101.tmp", tenths: 48)
+    expect process.exit_code() is none
+    write_draft("A-101.tmp", tenths: 7)
+    expect process.exit_code() == 1 and process.stdout() == ""
+    expect process.stderr().contains(`"job/A-101.tmp" is still being saved`)
+    expect load_saved().0.set_number == 1
+  })
+}
+
+test "a save that has stalled looks like a deletion" with scenarios {
+  with_taken_over_job(() => {
+    rename("A-101.dwg", "A-101.bak")
+    write_file("job/A-101.tmp", "pl")
+    expect changed_rows(run_command(each("status job", "issue job")).stdout)
+      == "A-101.dwg D - deleted"
+  })
+}

@@ -37,3 +37,19 @@ expect_row out 'fa\xe7ade.dwg - A new'
 touch job/a.dwg "job/$latin1"
 "$PROGRAM" issue job > out
 expect_row out 'Nothing is pending for issue set 3.'
+
+# A sheet that's being saved by way of ignored files isn't deleted.
+mv job/a.dwg job/a.bak
+(for line in $(seq 20); do echo "$line"; sleep 0.1; done > job/a.tmp; mv job/a.tmp job/a.dwg) &
+"$PROGRAM" issue job > out
+wait $!
+expect_row out 'a.dwg B C revised'
+
+# An ignored file that's merely open holds nothing up.
+rm job/a.dwg
+exec 3>> job/a.dwl
+for command in status issue; do
+  "$PROGRAM" $command job > out 3>&-
+  expect_row out 'a.dwg C - deleted'
+done
+exec 3>&-
