@@ -2438,3 +2438,60 @@ test "a save that has stalled looks like a deletion" with scenarios {
       == "A-101.dwg D - deleted"
   })
 }
+
+type Fate = untouched | edited | renamed | renamed_and_edited | missing
+type Stir = grown | rewritten | added | removed | moved
+type Stirs = List<(Stir, Gap)> where 8 <= it.size <= 10
+
+table Scratch | prefix: Str | ending: Str | is_in_folder: Bool {
+  temporary   | "A-101."    | ".TMP"      | true
+  hidden      | ".save"     | ""          | true
+  office      | "~$"        | ".dwg"      | true
+  backup      | "Tower "    | ".0001.rvt" | true
+  filed       | "old/"      | ".tmp"      | false
+  filed_away  | ".trash/"   | ".tmp"      | false
+}
+
+test "ignored files hold up a command just while they change and a sheet would be deleted" (
+  fate: Fate,
+  scratch: Scratch,
+  stirs: Stirs,
+  is_issue: Bool,
+) with scenarios {
+  set_time_limit(120s)
+  with_taken_over_job(() => {
+    names = List.filled_by(stirs.size, at => "{scratch.prefix}{at}{scratch.ending}")
+    for name in names { write_file("job/{name}", "old") }
+    _ = start_command("watch job")
+    wait(1s)
+    if fate is :renamed | :renamed_and_edited { rename("A-101.dwg", "A-201.dwg") }
+    if fate is :renamed_and_edited { write_file("job/A-201.dwg", "door") }
+    if fate is :edited { write_file("job/A-101.dwg", "door") }
+    if fate is :missing { remove_file("job/A-101.dwg") }
+
+    process = start_command(if is_issue { "issue job" } else { "status job" })
+    for at, (stir, gap) in stirs {
+      wait(100ms + 1ms * gap)
+      other = "{scratch.prefix}new {names[at].replace("/", "")}"
+      match stir {
+        :grown => write_file("job/{names[at]}", "older")
+        :rewritten => write_file("job/{names[at]}", "new")
+        :added => write_file("job/{other}", "new")
+        :removed => remove_file("job/{names[at]}")
+        :moved => rename(names[at], other)
+      }
+    }
+
+    is_held_up = fate is :missing and scratch.is_in_folder
+    expect (process.exit_code() is none) == is_held_up
+    if is_held_up { write_file("job/A-101.dwg", "door") }
+    expect process.wait_for_exit(2s) == 0
+    expect changed_rows(process.stdout()) == match fate {
+      :untouched => ""
+      :edited => "A-101.dwg D E revised"
+      :renamed => "A-201.dwg D D renamed from A-101.dwg"
+      :renamed_and_edited => plan_followed
+      :missing => if is_held_up { "A-101.dwg D E revised" } else { "A-101.dwg D - deleted" }
+    }
+  })
+}
