@@ -66,9 +66,12 @@
 - If nothing is pending, `issue` says so, makes no set and exits with 0. It writes revisions.csv
   again if that's missing, and otherwise leaves it as it is. A rename or a deletion alone is enough
   for a set.
-- `issue` waits until the folder has been still for half a second and no sheet is open for writing,
-  and gives up after ten tries. Linux only tells of open files that are on a local disk and belong
-  to the same user, unless that's root.
+- `issue` waits until the sheets have been still for half a second and none is open for writing, and
+  gives up after ten tries. Linux only tells of open files that are on a local disk and belong to
+  the same user, unless that's root.
+- While a sheet would be called deleted, `issue` and `status` wait in the same way until no ignored
+  file directly in the folder changes, comes or goes. Otherwise ignored files hold nothing up, and
+  one that's merely open never does. `status` waits for nothing else.
 - A sheet that can't be read stops `issue` and `status`. The watcher reports it and carries on.
 - A damaged register.json stops every command. A damaged moves.json stops `issue` and `status`, and
   keeps the watcher from starting. Removing it only forgets the renames that the watcher has seen

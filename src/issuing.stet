@@ -15,7 +15,7 @@ pub fn issue(top: Path, is_first: Bool, asked: Asked = Map()) {
   // It works out one set, from what it reads once it has the lock.
   claim Register.next_set.calls.size <= 1
   claim before records.latest_set(_) { io.Folder.lock(shared: false) returned _ }
-  claim before sheets.read_settled(_) { io.Folder.lock(shared: false) returned _ }
+  claim before sheets.read_settled(_, _) { io.Folder.lock(shared: false) returned _ }
 
   // It doesn't succeed without issuing the changes that it found, and any letter that's asked for.
   claim if succeeds {
@@ -81,7 +81,10 @@ fn read_and_copy(folder: io.Folder, store: io.Folder, register: Register) -> (Co
   loop {
     // The moves are read second, which gives the watcher time to save the last of them. They can't
     // wait for the copies, or they might have renames that came long after the reading.
-    contents = sheets.read_settled(folder)
+    contents = sheets.read_settled(
+      folder,
+      found => register.has_deletion(found, records.load_moves(folder, register)),
+    )
     moves = records.load_moves(folder, register)
     changed = copies.keep(folder, store, contents, trusted: issued) else return (contents, moves)
     tries += 1

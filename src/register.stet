@@ -117,6 +117,9 @@ pub fn Register.next_set(self, contents: Contents, moves: Moves = Moves {}) -> R
     }
   }
 
+  // What the commands wait on is just what the transmittal would say.
+  claim @has_deletion(contents, moves) == any _, sheet in result.sheets { sheet.event is :deleted }
+
   // Whatever the watcher saw, sheets that have only been renamed keep their drawings' letters.
   claim if renames.is_only_renamed(self, contents) {
     every name, sheet in result.sheets {
@@ -139,6 +142,14 @@ pub fn Register.next_set(self, contents: Contents, moves: Moves = Moves {}) -> R
   }
 
   Register { set_number: @set_number + 1, sheets }
+}
+
+// Whether the next set would call a sheet deleted.
+pub fn Register.has_deletion(self, contents: Contents, moves: Moves) -> Bool {
+  pairs = renames.find(self, contents, moves)
+  @sheets.any(
+    (name, sheet) => sheet.is_in_set() and not contents.has(name) and not pairs.new_names.has(name)
+  )
 }
 
 fn Register.next_sheet(self, name: Str, contents: Contents, pairs: Renames) -> Sheet {

@@ -35,7 +35,10 @@ fn is_numbered_backup(name: Str) -> Bool {
 }
 
 // Remembers what it has read, so that the next scan reads only the files that have changed.
-pub type Scanner { readings: Map<Text, Reading> = Map() }
+pub type Scanner { readings: Map<Text, Reading> = Map(), ignored: Ignored = Map() }
+
+// The files directly in the folder that aren't sheets.
+type Ignored = Map<Text, io.Stat>
 
 type Reading { stat: io.Stat, digest: Digest }
 
@@ -45,7 +48,8 @@ pub data Scan { contents: Contents = Map(), unreadable: Map<Text, io.Error> = Ma
 
 pub fn Scanner.scan(edit self, folder: io.Folder) -> Scan {
   var readings = Map<Text, Reading>(), scan = Scan {}
-  for entry in list_sheets(folder) {
+  (entries, ignored) = list_files(folder)
+  for entry in entries {
     digest = @known_digest(entry) else (digest_of(folder, entry.name) catch e {
       if e.reason is :canceled { fail e }
       if e.reason is not :missing { scan.unreadable[entry.name] = e }
@@ -56,7 +60,7 @@ pub fn Scanner.scan(edit self, folder: io.Folder) -> Scan {
     scan.contents[entry.name] = digest
   }
 
-  @readings = readings
+  (@readings, @ignored) = (readings, ignored)
   scan
 }
 
@@ -75,35 +79,73 @@ fn Scanner.known_digest(self, entry: io.Entry) -> Digest? {
 }
 
 // Reads every sheet at a moment when nobody is saving. Half-way through a save, a sheet may be cut
-// short, or be missing while its program swaps it for the new file.
-pub fn read_settled(folder: io.Folder) -> Contents {
+// short, or be missing while its program writes the new file under an ignored name.
+pub fn read_settled<E>(folder: io.Folder, has_deletion: fn(Contents) -> Bool fails E) -> Contents {
   var scanner = Scanner.new(), tries = 0
   loop {
     contents = scanner.scan(folder).whole_contents()
-    if tasks.sleep(settling_time) is not :woke { fail folder.error("", :canceled) }
-    name = scanner.unsettled_sheet(folder) else return contents
+    wait_to_settle(folder)
+    name = scanner.unsettled_file(folder, () => has_deletion(contents)) else return contents
     tries += 1
-    if tries == max_tries {
-      fail error.other("{folder.name_of(name)} is still being saved, or is open for writing")
-    }
+    if tries == max_tries { fail still_being_saved(folder, name) }
   }
 }
 
-// Finds a sheet that's open for writing, or has changed, arrived or gone since the last scan.
-fn Scanner.unsettled_sheet(self, folder: io.Folder) -> Text? {
+// Reads every sheet as it is now, unless one would be called deleted. That waits for the ignored
+// files to be still, but not for the sheets.
+pub fn read_current<E>(folder: io.Folder, has_deletion: fn(Contents) -> Bool fails E) -> Contents {
+  var scanner = Scanner.new(), tries = 0
+  loop {
+    before = copy scanner.ignored
+    contents = scanner.scan(folder).whole_contents()
+    if not has_deletion(contents) { return contents }
+    if tries > 0 {
+      name = first_difference(before, scanner.ignored) else return contents
+      if tries == max_tries { fail still_being_saved(folder, name) }
+    }
+
+    wait_to_settle(folder)
+    tries += 1
+  }
+}
+
+fn wait_to_settle(folder: io.Folder) {
+  if tasks.sleep(settling_time) is not :woke { fail folder.error("", :canceled) }
+}
+
+fn still_being_saved(folder: io.Folder, name: Str) -> error.Error {
+  error.other("{folder.name_of(name)} is still being saved, or is open for writing")
+}
+
+// Finds a sheet that's open for writing, or has changed, arrived or gone since the last scan. If a
+// sheet would be called deleted, an ignored file that has changed, arrived or gone counts too.
+fn Scanner.unsettled_file<E>(self, folder: io.Folder, has_deletion: fn() -> Bool fails E) -> Text? {
   // This comes before the listing, which then shows any write that was made before a close.
   for name, _ in @readings {
     if folder.is_open_for_writing(name) == true { return name }
   }
 
-  entries = list_sheets(folder)
+  (entries, ignored) = list_files(folder)
   if entries.first_where(entry => @known_digest(entry) is none) is some(entry) { return entry.name }
   listed = Set.of(entries.map(entry => entry.name))
-  @readings.keys().first_where(name => not listed.has(name))
+  if @readings.keys().first_where(name => not listed.has(name)) is some(name) { return name }
+  changed = try first_difference(@ignored, ignored)
+  if has_deletion() { changed } else { none }
 }
 
-fn list_sheets(folder: io.Folder) -> List<io.Entry> {
-  folder.list().filter(entry => entry.stat.kind is :file and is_sheet_name(entry.name))
+fn first_difference(before: Ignored, now: Ignored) -> Text? {
+  (now.keys() + before.keys()).first_where(name => before.get(name) != now.get(name))
+}
+
+// Returns the sheets, and the other files.
+fn list_files(folder: io.Folder) -> (List<io.Entry>, Ignored) {
+  var entries = List<io.Entry>(), ignored = Ignored()
+  for entry in take folder.list() {
+    if entry.stat.kind is not :file { continue }
+    if is_sheet_name(entry.name) { entries.push(entry) } else { ignored[entry.name] = entry.stat }
+  }
+
+  (entries, ignored)
 }
 
 // A link is no sheet, but whoever put it there may think that it goes out with the set.
