@@ -2495,3 +2495,20 @@ test "ignored files hold up a command just while they change and a sheet would b
     }
   })
 }
+
+const table_path = "job/register/revisions.csv"
+
+test "notes in the revision table outlast an issue that only writes a filed transmittal again"
+    with scenarios {
+  with_taken_over_job(() => {
+    annotated = (read_file(table_path) else panic("a set was issued")) + "Printed 7 January\n"
+    write_file(table_path, annotated)
+    transmittal = read_file("job/register/transmittal-001.txt")
+    remove_file("job/register/transmittal-001.txt")
+    (command, exit_code) = each(("issue job", u8(0)), ("issue job --at A-101.dwg=F", u8(1)))
+    result = run_command(command)
+    expect result.exit_code == exit_code and transmittal == result.stdout
+    expect read_file("job/register/transmittal-001.txt") == transmittal
+    expect read_file(table_path) == annotated
+  })
+}
