@@ -112,6 +112,15 @@ claim before reports.transmittal(register, _) {
 // The revision table is made from the register that's on the disk, and never from a pending one.
 claim before records.save_table(_, register) { is_on_disk(register) }
 
+// A table that's there is only replaced for a new set, or for one that was found not to be kept. A
+// set is kept after its table is saved, so a kept one has had its own.
+claim before records.save_table(_, register) {
+  (last taking_over.give_letters returned next and identical(register, next))
+    or any io.Folder.exists(_, name) returned false {
+      name == "revisions.csv" or name.starts_with("sets/")
+    }
+}
+
 spec fn is_on_disk(register: Register) -> Bool {
   (last records.save_register(_, set) returned _ and identical(set.register, register))
     or (records.save_register never called

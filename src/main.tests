@@ -2512,3 +2512,74 @@ test "notes in the revision table outlast an issue that only writes a filed tran
     expect read_file(table_path) == annotated
   })
 }
+
+// How far the latest set got. The last two are for a job from before sets were kept.
+table Progress    | has_own_table: Bool | is_kept: Bool | has_copies: Bool {
+  register_saved  | false               | false         | true
+  table_saved     | true                | false         | true
+  filed           | true                | true          | true
+  old_and_stopped | false               | false         | false
+  old_and_filed   | true                | false         | false
+}
+
+type Notes = below | above | beside | with_semicolons | alone
+
+fn annotate(saved: Str, notes: Notes) -> Text {
+  match notes {
+    :below => "{saved}Printed 7 January\n"
+    :above => "6\" pipe\n{saved.trim_prefix("\u{feff}")}"
+    :beside => saved.replace("\r\n", ",checked\n")
+    :with_semicolons => saved.replace(",", ";")
+    :alone => "Printed 7 January\n"
+  }
+}
+
+test "an issue that makes no set replaces the table just if it's left from an earlier set"
+    with scenarios {
+  set_time_limit(120s)
+  with_office(() => {
+    _ = first_rows()
+    earlier = read_file(table_path) else panic("a set was issued")
+    match each("revised", "renamed", "deleted") {
+      "revised" => write_file("job/a.dwg", "plan and door")
+      "renamed" => rename("a.dwg", "c.dwg")
+      else => remove_file("job/a.dwg")
+    }
+
+    transmittal = run_command("issue job").stdout
+    own = read_file(table_path) else panic("a set was issued")
+    (progress, notes) = (each(Progress.all), each(Notes.all))
+    annotated = annotate(if progress.has_own_table { own } else { earlier }, notes)
+    write_file(table_path, annotated)
+    remove_file("job/register/transmittal-002.txt")
+    if not progress.is_kept { remove_file("job/register/sets/set-002.txt") }
+    if not progress.has_copies {
+      for name in ["sets", "drawings"] {
+        main_host()
+          .run_function(() => io.remove_tree("job/register/{name}") catch e { panic("{e}") })
+      }
+    }
+
+    expect run_command(each("issue job", "issue job --at b.dwg=F")).stdout == transmittal
+
+    // Without a kept set, a table that can't be understood doesn't show which set it's from. It's
+    // replaced if the set was surely interrupted, and otherwise left.
+    is_unclear = not progress.is_kept and notes is :with_semicolons | :alone
+    is_left = if is_unclear { not progress.has_copies } else { progress.has_own_table }
+    expect read_file(table_path) == if is_left { annotated } else { own }
+  })
+}
+
+test "whatever fails, a set that's made ends with its own table" with scenarios {
+  set_time_limit(120s)
+  with_office(() => {
+    _ = first_rows()
+    write_file(table_path, annotate(read_file(table_path) else panic("a set was issued"), :below))
+    remove_file("job/a.dwg")
+    simulate(() => { _ = run_command("issue job") })
+    scenarios.power_loss()
+    _ = issue_rows()
+    expect read_file(table_path)
+      == "\u{feff}Sheet,Revision,Since set,Status\r\na.dwg,A,1,withdrawn\r\nb.dwg,A,1,current\r\n"
+  })
+}
