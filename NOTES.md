@@ -32,6 +32,8 @@
     latest set has.
 19. Sheets with different drawings that are only renamed, to names never issued, keep their letters,
     however many of the renames a watcher saw.
+20. An `issue` that neither makes a set nor finishes an interrupted one leaves an existing revision
+    table as it is.
 
 ## Other rules that a user would notice
 - A rename onto a name that left in an earlier set is followed only if that doesn't reuse one of the
@@ -78,6 +80,9 @@
   since the last set.
 - If the latest set has no transmittal, as after a crash, `issue` first writes and prints that one.
   That goes for set 1 too: once its register is saved, `--first` is refused, and `issue` finishes it.
+- It then leaves revisions.csv as it is if the set has been kept, or the table has each of the set's
+  rows. Otherwise the set counts as interrupted, and gets its own table. But in a job from before
+  sets were kept, a table with no row that can be understood is left.
 - `issue --first` on a folder with no sheets makes no set, so the job still needs `--first`.
 - A register that's damaged, or shown to be lost or old, is refused as that, with or without
   `--first`.

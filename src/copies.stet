@@ -28,6 +28,9 @@ pub fn list(folder: io.Folder) -> Copies {
   Copies { names }
 }
 
+// Whether the job has begun to keep copies.
+pub fn are_kept(store: io.Folder) -> Bool { store.exists(folder_name) }
+
 // Whether the drawing has a copy, which may be damaged.
 pub fn Copies.has(self, digest: Digest) -> Bool { @names.has(digest) }
 

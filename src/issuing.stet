@@ -23,7 +23,9 @@ pub fn issue(top: Path, is_first: Bool, asked: Asked = Map()) {
       and last taking_over.give_letters(given, _) returned next
       and identical(given, usual)
       and ((not usual.has_changes() and asked.is_empty())
-        or (last records.publish(_, set) returned _ and identical(set.register, next)))
+        or (last records.publish(_, set, has_table) returned _
+          and identical(set.register, next)
+          and not has_table))
   }
 
   // Nor without leaving a revision table, unless the job still has no set.
@@ -100,8 +102,9 @@ fn not_started(folder: io.Folder) -> error.Error {
   error.other("{path} is missing: put back the backup, or use --first if this is a new job")
 }
 
-// Completes a set whose run stopped after saving the register, and returns whether that was needed.
-// Either way the set ends up kept, even if it was issued before sets were.
+// Completes a set whose run stopped after saving the register, or whose transmittal has been filed
+// elsewhere, and returns whether that was needed. Either way the set ends up kept, even if it was
+// issued before sets were.
 fn finish(store: io.Folder, set: IssueSet) -> Bool {
   claim if succeeds {
     if result { records.publish returned _ } else { io.Folder.sync(path: "") returned _ }
@@ -118,12 +121,12 @@ fn finish(store: io.Folder, set: IssueSet) -> Bool {
   logging.log(:warn, "finishing a set that has no transmittal", numbers: [
     ("set", set.register.set_number),
   ])
-  publish(store, set)
+  publish(store, set, has_table: records.has_own_table(store, set.register))
   true
 }
 
-fn publish(store: io.Folder, set: IssueSet) {
-  transmittal = records.publish(store, set)
+fn publish(store: io.Folder, set: IssueSet, has_table: Bool = false) {
+  transmittal = records.publish(store, set, has_table)
   log_set(set.register)
   io.write_stdout(transmittal)
 }

@@ -62,6 +62,10 @@ pub fn numbers(folder: io.Folder) -> List<Int> {
   names.filter_map(name => number_in(name)).sorted()
 }
 
+pub fn is_kept(store: io.Folder, set_number: Int) -> Bool {
+  store.exists("{folder_name}/{file_name(set_number)}")
+}
+
 // Keeps the register's latest set. If that has been done already, `transmittal` isn't called.
 pub fn keep(store: io.Folder, register: Register, transmittal: fn() -> List<u8> fails io.Error) {
   claim before io.Folder.save_new(_, name, _, _, _) { name.starts_with("sets/") }

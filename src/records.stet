@@ -2,6 +2,7 @@
 import error
 import io
 import json { Json }
+import ./copies
 import ./kept_sets
 import ./register { Register }
 import ./renames { Moves }
@@ -143,12 +144,13 @@ expect transmittal_number(each("transmittal-007.pdf", "transmittal-007 sent.txt"
 // Writes the set's files, and returns its transmittal. That comes last, so that nobody can be sent
 // letters that the register doesn't have, or a set that isn't kept. A kept set has to follow the
 // register, or a crash between the two would make the register look old.
-pub fn publish(folder: io.Folder, set: IssueSet) -> Text {
+pub fn publish(folder: io.Folder, set: IssueSet, has_table: Bool = false) -> Text {
   claim if succeeds { save_transmittal returned _ }
+  claim before kept_sets.keep(_, _, _) { has_table or save_table returned _ }
   claim before save_transmittal(_, _, _) { kept_sets.keep returned _ }
 
   save_register(folder, set)
-  save_table(folder, set.register)
+  if not has_table { save_table(folder, set.register) }
   transmittal = reports.transmittal(set.register, set.issued_at)
   kept_sets.keep(folder, set.register, () => copy transmittal.bytes)
   save_transmittal(folder, set.register.set_number, transmittal)
@@ -181,6 +183,17 @@ fn save_table(folder: io.Folder, register: Register) {
   claim before io.Folder.save(_, name, _, _, _) { name == "revisions.csv" }
 
   folder.save(table_name, reports.revision_table(register))
+}
+
+// Whether the latest set's table has been saved, though someone may have added notes to it since.
+pub fn has_own_table(folder: io.Folder, register: Register) -> Bool {
+  if not folder.exists(table_name) { return false }
+  if kept_sets.is_kept(folder, register.set_number) { return true }
+  saved = folder.read(table_name)
+  if reports.has_rows_of(saved, register) { return true }
+
+  // A job from before sets were kept has no copies, and only its table can show an interruption.
+  reports.sets_in_table(saved).is_empty() and not copies.are_kept(folder)
 }
 
 // A table that's there is left as it is, since someone may have added notes to it.

@@ -142,6 +142,13 @@ pub fn sets_in_table(saved: [u8]) -> List<Int> {
   })
 }
 
+// Whether a saved table has each of the register's rows, whatever has been added around or after
+// them. Every set changes a row, so an earlier set's table doesn't.
+pub fn has_rows_of(saved: [u8], register: Register) -> Bool {
+  found = Set.of(valid_rows(saved.utf8_lossy()).map(row => copy row.first_items(4)))
+  valid_rows(revision_table(register))[1..].all(row => found.has(row))
+}
+
 // Leaves out the lines that aren't CSV. A quote that's never closed costs only its own line.
 fn valid_rows(text: Str) -> List<List<Text>> {
   var reader = csv.line_reader(','), lines = text.split('\n'), rows = List<List<Text>>()
