@@ -1,10 +1,10 @@
 # Notes
 
 ## Open questions
-- **Should `--at` re-letter a drawing that hasn't changed?** A sheet that's only renamed, or that
-  comes back as it was last issued, has a name that the latest set doesn't. But rule 3 says that it
-  keeps its letter, so `--at` is refused for any other. So a sheet that has already gone out at A
-  can't be put right to D by leaving it out of one set and bringing it back as it was.
+- **Does a sheet have to be put back byte for byte?** After a rename over another sheet, the watcher
+  goes by the saves that it sees, since a file may be gone before it could be read. So if the
+  overwrite was meant, the sheet is edited there and a new drawing takes its old name, that counts
+  as putting both back. Later renames then carry on those two names' own letters, as by rule 9.
 
 ## Rules that must always hold
 1. No revision has an I or an O in it.
@@ -61,8 +61,8 @@
 - If the watcher sees two files leave one sheet's name, one that still has the issued contents
   carries on its letters. If both or neither has, either one may.
 - A file that holds exactly the drawing of a sheet that would otherwise be called deleted is that
-  sheet, whichever edited sheet the watcher took it for. So are files that the watcher has mixed up
-  among themselves. The rules for issued names still apply.
+  sheet, whichever edited sheet the watcher took it for. That goes for sheets whose files it has
+  swapped, too. The rules for issued names still apply.
 - A watched sheet that really is edited carries on its letters, even beside an untouched copy.
 - A copy of a sheet is a new sheet, as long as the original's name is still there.
 - If nothing is pending, `issue` says so, makes no set and exits with 0. It writes revisions.csv
@@ -128,7 +128,7 @@
   that exits with 1. An empty SHEET, or a capital that isn't A to Z, is a wrong command line.
 - `--at` has no say in whether a sheet is new, restored or renamed. A restored or renamed one whose
   drawing has changed can take any letter after its old one (rules 2 and 5). If it hasn't changed,
-  it can only take the letter that it has (rule 3).
+  it can only take the letter that it has: `--at` never re-letters an unchanged drawing (rule 3).
 - If several sheets can't be given their letters, each is named.
 - An `issue` that refuses an `--at` has still finished an interrupted set, caught up and made its
   copies. So if the interrupted set was made with that `--at`, running the command again finishes
