@@ -48,6 +48,19 @@ pub proof fn no_sheet_leaves_unreported(
   claim if before.next_set(contents, moves) returns next and transmittal_rows(next) returns rows {
     any row in rows { reports_leaving(row, name, contents) }
   }
+
+  // The row is under its own name, or the one that it was renamed to.
+  prove if before.next_set(contents, moves) returns next and transmittal_rows(next) returns rows {
+    next.sheets.get(name) is some(left)
+      and if left.event is :renamed_to(to) {
+        contents.has(to)
+          and next.sheets.get(to) is some(arrival)
+          and arrival.event == :renamed_from(name)
+          and any row in rows { shows(row, to, arrival) }
+      } else {
+        left.event is :deleted and any row in rows { shows(row, name, left) }
+      }
+  }
 }
 
 spec fn reports_leaving(row: [Text], name: Str, contents: Contents) -> Bool {
