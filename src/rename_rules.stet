@@ -130,7 +130,6 @@ proof fn drawings_come_first(
   claim if is_only_renamed(register, contents) { renames.has_all_alike(register, contents) }
 
   prove every to, _ in renames.old_names { renames.respects_drawing(register, contents, to) }
-  prove every to, _ in contents { renames.respects_drawing(register, contents, to) }
 
   if not is_only_renamed(register, contents) { return }
   prove every to, _ in contents {
@@ -145,14 +144,6 @@ proof fn drawings_come_first(
       if fits(register, contents, from, to) { other == to }
     }
   }
-
-  prove every to, _ in contents {
-    every from, _ in register.sheets {
-      if fits(register, contents, from, to) { renames.old_names.has(to) }
-    }
-  }
-
-  prove every to, _ in contents { register.is_in_set(to) or renames.old_names.has(to) }
 }
 
 // All that holds once the files have been paired by their contents.

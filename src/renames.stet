@@ -181,7 +181,6 @@ fn Renames.add_doubted(
   claim if (old self).has_all_alike(register, contents) { identical(self, old self) }
 
   while names.pop() is some(name) {
-    invariant @is_settled(missing, register, contents, moves)
     invariant every to: Text {
       names.has(to) or @respects_move(register, contents, moves, to)
     }
