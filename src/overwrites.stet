@@ -8,6 +8,7 @@ pub type Sighting = renamed(from: Text, to: Text) | saved(Text)
 
 // Sheets are known here by the names that they were issued under.
 pub type Overwrites {
+  after_set: Size,
   vacated: Set<Text> = Set(),        // names that a sheet has left, and no file has taken since
   owners: Map<Text, Text> = Map(),   // by name, the sheet that may yet be put back there
   strays: Map<Text, Stray> = Map(),  // by sheet
@@ -20,7 +21,11 @@ type Stray { at: Text, left: Text, is_saved_over: Bool = false, put_back_at: Tex
 // Takes up from an earlier watcher, whose moves only show the overwrites of issued names.
 pub fn Overwrites.new(register: Register, moves: Moves) -> Overwrites {
   moved = Set.of(moves.issued_names.values())
-  var overwrites = Overwrites { vacated: moved.difference(Set.of(moves.issued_names.keys())) }
+  var overwrites = Overwrites {
+    after_set: moves.after_set,
+    vacated: moved.difference(Set.of(moves.issued_names.keys())),
+  }
+
   for first, _ in moves.issued_names {
     if moved.has(first) or not register.is_in_set(first) { continue }
     var name = copy first
@@ -40,6 +45,7 @@ pub fn Overwrites.awaited(self) -> List<Text> { @owners.keys() }
 
 // Brings the moves up to date.
 pub fn Overwrites.note(edit self, edit moves: Moves, register: Register, sighting: Sighting) {
+  if @after_set != moves.after_set { self = Overwrites.new(register, moves) }
   match sighting {
     :renamed(from, to) => @note_rename(edit moves, register, from, to)
     :saved(name) => @note_save(edit moves, name)
