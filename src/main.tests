@@ -1,6 +1,5 @@
 // These tests run the real main on a simulated machine.
 import codec
-import file_details
 import io
 import server/scenarios {
   CommandResult, check_all_or_nothing, check_concurrent, main_host, read_file, remove_file,
@@ -10,6 +9,10 @@ import sha256
 import ./office_model { Name, Office, Step, Wishes }
 import ./overwrites { Overwrites }
 import ./renames { Moves }
+import ./end_to_end/machine {
+  copy_count, has_file, link, on_machine, open_and_close, register_files, rename, save_in_place,
+  set_mode, tree,
+}
 
 // Runs a test's commands in an office whose folder has two sheets.
 fn with_office(scene: fn()) {
@@ -115,15 +118,6 @@ test "a backup that was issued doesn't pass for the old name of a sheet that's l
   })
 }
 
-fn link(name: Str, target: Str) {
-  main_host()
-    .run_function(
-      () => file_details.make_symlink_below(io.Folder.open_to_edit("job"), name, target) catch e {
-        panic("{e}")
-      }
-    )
-}
-
 fn link_warning(name: Str) -> Text {
   "warn: a link isn't a sheet, so it's left out link=\"{name}\"\n"
 }
@@ -191,7 +185,7 @@ test "a wrong folder or command is refused" with scenarios {
   with_office(() => {
     expect run_command(each("status jbo", "issue jbo", "issue jbo --first", "watch jbo"))
       == CommandResult { exit_code: 1, stderr: "sheet-register: \"jbo\": no such file or folder\n" }
-    expect not main_host().run_function(() => io.exists("jbo") catch e { panic("{e}") })
+    expect not on_machine(() => io.exists("jbo"))
     expect run_command("status").exit_code == 2
   })
 }
@@ -350,17 +344,12 @@ test "a lost register doesn't start the letters again" with scenarios {
   })
 }
 
-fn has_file(path: Str) -> Bool {
-  main_host()
-    .run_function(() => io.Folder.open_to_read("job").exists(path) catch e { panic("{e}") })
-}
-
 test "a job whose whole register folder is lost doesn't start again" with scenarios {
   with_office(() => {
     _ = first_rows()
     write_file("job/a.dwg", "plan, with a door")
     expect issue_rows() == "a.dwg A B revised; b.dwg A A unchanged"
-    main_host().run_function(() => io.remove_tree("job/register") catch e { panic("{e}") })
+    on_machine(() => io.remove_tree("job/register"))
     write_file("job/a.dwg", "plan, with a window")
     expect run_command("issue job") == CommandResult {
       exit_code: 1,
@@ -493,10 +482,7 @@ test "a lost or old register is refused while the revision table shows a later s
 test "a revision table that can't be read isn't taken for a missing one" with scenarios {
   with_office(() => {
     _ = first_rows()
-    main_host().run_function(() => file_details.chmod("job/register/revisions.csv", 0) catch e {
-      panic("{e}")
-    })
-
+    set_mode("register/revisions.csv", 0)
     result = run_command(each(commands))
     expect result.exit_code == 1 and result.stderr.contains("revisions.csv")
   })
@@ -555,12 +541,6 @@ test "a register that's lost under the watcher is reported, and isn't logged as 
     write_file("job/a.dwg", "plan, with a door")
     expect marked_rows() == "a.dwg A B revised" and not watcher.stderr().contains("set issued")
   })
-}
-
-// Each file that the program keeps, with what it holds.
-fn register_files() -> Map<Text, Text?> {
-  names = main_host().run_function(() => io.list_names("job/register") catch e { panic("{e}") })
-  Map.of(names, name => (name, read_file("job/register/{name}")))
 }
 
 test "two commands at once act as if one ran after the other" with scenarios {
@@ -804,11 +784,6 @@ test "the watcher outlasts a full disk" with scenarios {
   })
 }
 
-fn rename(from: Str, to: Str) {
-  main_host()
-    .run_function(() => io.Folder.open_to_edit("job").rename(from, to) catch e { panic("{e}") })
-}
-
 test "a sheet that's renamed and edited goes on from its letter, even if the watcher has stopped"
     with scenarios {
   with_office(() => {
@@ -995,10 +970,6 @@ test "finishing a set doesn't lose the renames that have been saved since" with 
   })
 }
 
-fn set_mode(name: Str, mode: Int) {
-  main_host().run_function(() => file_details.chmod("job/{name}", mode) catch e { panic("{e}") })
-}
-
 test "a sheet that can't be read is reported, and the others are still marked" with scenarios {
   with_office(() => {
     _ = first_rows()
@@ -1019,7 +990,7 @@ test "the watcher says so and stops if its folder is moved" with scenarios {
   with_office(() => {
     watcher = start_command("watch job")
     wait(1s)
-    main_host().run_function(() => io.rename("job", "archive") catch e { panic("{e}") })
+    on_machine(() => io.rename("job", "archive"))
     expect watcher.wait_for_exit(5s) == 1 and watcher.stderr().contains("was moved or removed")
   })
 }
@@ -1073,21 +1044,6 @@ test "a rename is followed while the watcher is busy reading another sheet" with
 
 // The drafter may go straight on after a step, or give the watcher time to look.
 type TimedSteps = List<(Step, Bool)> where it.size <= 16
-
-// The simulated watch only finds what `write_file` has done later, and after any renames. This
-// makes its events in order.
-fn save_in_place(name: Str, drawing: Str) {
-  main_host()
-    .run_function(
-      () => {
-        file = io.open_to_write("job/{name}", durable: false)
-        file.resize(0)
-        file.write_at(0, drawing)
-      } catch e {
-        panic("{e}")
-      }
-    )
-}
 
 fn change_files(step: Step) {
   match step {
@@ -1229,16 +1185,11 @@ test "however late the watcher sees a history, it saves just the moves since the
 }
 
 fn load_saved() -> (Register, Moves) {
-  main_host()
-    .run_function(
-      () => {
-        folder = io.Folder.open_to_read("job")
-        register = records.load_register(folder)
-        (register, records.load_moves(folder, register))
-      } catch e {
-        panic("{e}")
-      }
-    )
+  on_machine(() => {
+    folder = io.Folder.open_to_read("job")
+    register = records.load_register(folder)
+    (register, records.load_moves(folder, register))
+  })
 }
 
 fn changed_rows(transmittal: Str) -> Text {
@@ -1312,11 +1263,6 @@ test "the copy of an unchanged or renamed sheet isn't read or stored again" with
     expect issue_rows() == "b.dwg A A unchanged; c.dwg A A renamed from a.dwg"
     expect copy_count() == 2
   })
-}
-
-fn copy_count() -> Int {
-  main_host()
-    .run_function(() => io.list_names("job/register/drawings") catch e { panic("{e}") }).size
 }
 
 test "a drawing that goes out again doesn't rely on an old copy that's damaged" with scenarios {
@@ -1483,46 +1429,22 @@ test "a set that was interrupted is finished and kept, even if a drawing is gone
   })
 }
 
-fn set_register_mode(mode: Int) {
-  main_host().run_function(() => file_details.chmod("job/register/register.json", mode) catch e {
-    panic("{e}")
-  })
-}
-
 test "the copies of a set that was never made are under no letter, and stop nothing"
     with scenarios {
   with_office(() => {
     _ = first_rows()
     write_file("job/a.dwg", "plan and door")
-    set_register_mode(0o444)
+    set_mode("register/register.json", 0o444)
     expect run_command("issue job").exit_code == 1 and copy_count() == 3
     expect got("a.dwg", "B") is none
       and rows(run_command("status job").stdout) == "a.dwg A B revised"
 
-    set_register_mode(0o644)
+    set_mode("register/register.json", 0o644)
     write_file(copy_path("plan and door"), each("plan and door", ""))
     drawing = each("plan and door", "plan and window")
     write_file("job/a.dwg", drawing)
     expect issue_rows() == "a.dwg A B revised; b.dwg A A unchanged" and got("a.dwg", "B") == drawing
   })
-}
-
-// Each file below a folder, with what it holds. It's none if there's no such folder.
-fn tree(top: Str) -> Map<Text, Text?>? {
-  entries = try main_host()
-    .run_function(
-      () => {
-        if not io.exists("./{top}") { return none }
-        io
-          .walk("./{top}", _ => true)
-          .filter(entry => entry.stat.kind is :file)
-          .map(entry => entry.name)
-      } catch e {
-        panic("{e}")
-      }
-    )
-
-  Map.of(entries, name => (name, read_file("{top}/{name}")))
 }
 
 test "a pack has a set as it went out, though its transmittal has been filed" with scenarios {
@@ -2167,12 +2089,6 @@ test "a watched sheet that's edited carries on its letters, unless another sheet
   })
 }
 
-fn open_and_close(name: Str) {
-  main_host().run_function(() => {
-    _ = io.open_to_write("job/{name}", durable: false) catch e { panic("{e}") }
-  })
-}
-
 const plan_followed = "A-201.dwg D E revised, renamed from A-101.dwg"
 
 test "a rename is followed while another sheet keeps being opened and closed" with scenarios {
@@ -2554,10 +2470,7 @@ test "an issue that makes no set replaces the table just if it's left from an ea
     remove_file("job/register/transmittal-002.txt")
     if not progress.is_kept { remove_file("job/register/sets/set-002.txt") }
     if not progress.has_copies {
-      for name in ["sets", "drawings"] {
-        main_host()
-          .run_function(() => io.remove_tree("job/register/{name}") catch e { panic("{e}") })
-      }
+      for name in ["sets", "drawings"] { on_machine(() => io.remove_tree("job/register/{name}")) }
     }
 
     expect run_command(each("issue job", "issue job --at b.dwg=F")).stdout == transmittal
