@@ -1,12 +1,7 @@
-import codec
-import sha256
 import system { FakeDisk }
+import ./samples { copy_path, digest }
 
 with Fs, Disk, FileInfo, FileControl = FakeDisk.new()
-
-fn digest(drawing: Str) -> Digest { codec.hex(sha256.sha256(drawing)) }
-
-fn copy_path(drawing: Str) -> Text { "job/register/drawings/{digest(drawing)}" }
 
 fn save_sheets(drawings: [(Text, Text)]) {
   for (name, drawing) in drawings { Fs.files["job/{name}"] = copy drawing.bytes }

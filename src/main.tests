@@ -9,6 +9,7 @@ import sha256
 import ./office_model { Name, Office, Step, Wishes }
 import ./overwrites { Overwrites }
 import ./renames { Moves }
+import ./samples { copy_path, pairs }
 import ./end_to_end/machine {
   copy_count, has_file, link, on_machine, open_and_close, register_files, rename, save_in_place,
   set_mode, tree,
@@ -1056,7 +1057,7 @@ fn change_files(step: Step) {
 
 // Takes the steps in an office that has issued two sheets, and then issues a last set. The
 // watcher's pending list is checked at each pause if `is_list_current`.
-fn check_history(steps: [(Step, Bool)], is_list_current: Bool, wishes: Wishes? = none) -> Office {
+fn check_commands(steps: [(Step, Bool)], is_list_current: Bool, wishes: Wishes? = none) -> Office {
   var office = Office.new()
   for name in ["a.dwg", "b.dwg"] { remove_file("job/{name}") }
   opening: List<(Step, Bool)> = [
@@ -1123,7 +1124,7 @@ test "over any history, the watcher, status and issue agree with the model" (ste
   with_office(() => {
     _ = start_command("watch job")
     wait(1s)
-    _ = check_history(steps, is_list_current: true)
+    _ = check_commands(steps, is_list_current: true)
   })
 }
 
@@ -1145,7 +1146,7 @@ test "over any history, a busy watcher changes no transmittal, and then catches 
     _ = start_command("watch job")
     wait(1s)
     keep_watcher_busy()
-    _ = check_history(with_edits(steps), is_list_current: false)
+    _ = check_commands(with_edits(steps), is_list_current: false)
     write_file("job/f.dwg", "roof")
     set_disk_fault(:ok)
     wait(1s)  // The stalled call takes a moment to return.
@@ -1204,8 +1205,6 @@ fn revision_rows() -> List<Text> {
     "{cells[0]} {cells[1]} {cells[3]}"
   })
 }
-
-fn copy_path(drawing: Str) -> Text { "job/register/drawings/{codec.hex(sha256.sha256(drawing))}" }
 
 test "whenever a sheet is saved during an issue, its letter and its copy are of the same bytes"
     with scenarios {
@@ -1662,7 +1661,7 @@ test "after any history, get and pack hand back what the model's builders were s
   with_office(() => {
     _ = start_command("watch job")
     wait(1s)
-    office = check_history(steps, is_list_current: false)
+    office = check_commands(steps, is_list_current: false)
     for name in Name.all {
       write_file("job/{name.name}", "unissued work")
       for letters in ["A", "B", "C"] {
@@ -1962,7 +1961,7 @@ test "over any history with --at, each command agrees with the model" (
   with_office(() => {
     _ = start_command("watch job")
     wait(1s)
-    office = check_history(steps, is_list_current: false, wishes)
+    office = check_commands(steps, is_list_current: false, wishes)
     for name in Name.all {
       for letters in ["A", "B", "C", "D", "E"] {
         expect got(name.name, letters) == office.drawing_sent(name.name, letters)
@@ -2055,13 +2054,9 @@ test "unedited sheets keep their letters if the watcher saw only the first renam
 // renames. Each is written as in "201=plan" or "201=101".
 fn pending_rows(sheets: Str, seen: Str) -> Text {
   for name in ["A-101.dwg", "A-102.dwg"] { remove_file("job/{name}") }
-  for word in sheets.words() {
-    (number, some(drawing)) = word.cut('=') else panic("each sheet has a drawing")
-    write_file("job/A-{number}.dwg", "{drawing}\n")
-  }
-
-  pairs = seen.words().map(word => "\"A-{word.replace("=", `.dwg": "A-`)}.dwg\"").join(", ")
-  write_file("job/register/moves.json", "\{\"after_set\": 1, \"issued_names\": \{{pairs}}}")
+  for number, drawing in pairs(sheets) { write_file("job/A-{number}.dwg", "{drawing}\n") }
+  moves = pairs(seen).map((to, from) => "\"A-{to}.dwg\": \"A-{from}.dwg\"").join(", ")
+  write_file("job/register/moves.json", "\{\"after_set\": 1, \"issued_names\": \{{moves}}}")
   rows(run_command("status job").stdout)
 }
 

@@ -1,17 +1,8 @@
-// Reads a folder that's written as "a=1 b=2", with a name and its contents for each sheet.
-fn folder(text: Str) -> Contents {
-  var contents = Contents()
-  for word in text.words() {
-    (name, digest) = word.cut('=')
-    contents[name] = digest else panic("each sheet has contents")
-  }
-
-  contents
-}
+import ./samples { pairs }
 
 fn issue_each(folders: [Str]) -> Register {
   var register = Register {}
-  for text in folders { register = register.next_set(folder(text)) }
+  for text in folders { register = register.next_set(pairs(text)) }
   register
 }
 

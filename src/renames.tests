@@ -3,8 +3,9 @@ import ./overwrites { Overwrites }
 import ./reports
 import ./taking_over { give_letters }
 
-// Takes the steps in an office that has issued two sheets, and then issues a last set.
-fn check_history(steps: [Step], wishes: Wishes = [none]) {
+// Takes the steps in an office that has issued two sheets, and then issues a last set. It calls
+// the rules directly, with no disk and no commands.
+fn check_rules(steps: [Step], wishes: Wishes = [none]) {
   opening: List<Step> = [:save(:a, :plan), :save(:b, :section), :issue]
   var office = Office.new(), register = Register {}, moves = Moves {}
   var overwrites = Overwrites.new(register, moves)
@@ -35,22 +36,22 @@ fn check_history(steps: [Step], wishes: Wishes = [none]) {
 }
 
 test "over any history of saves and renames, the transmittals keep the rules" (steps: Steps) {
-  check_history(steps)
+  check_rules(steps)
 }
 
 test "over any history, --at is granted or refused as the model says" (
   steps: Steps,
   wishes: Wishes,
 ) {
-  check_history(steps, wishes)
+  check_rules(steps, wishes)
 }
 
 test "an unchanged sheet keeps its letter, even if another file has left its name too" {
-  check_history([:rename(:a, :c), :save(:a, :detail), :rename(:a, :d), :rename(:c, :e)])
+  check_rules([:rename(:a, :c), :save(:a, :detail), :rename(:a, :d), :rename(:c, :e)])
 }
 
 test "a new file under a name that a sheet left by an overwrite isn't taken for that sheet" {
-  check_history([
+  check_rules([
     :rename(:a, :b),
     :rename(:b, :e),
     :rename(:e, :b),
@@ -67,7 +68,7 @@ test "a sheet that's renamed over another is still followed if a copy leaves its
     :save(:a, :plan),
     :rename(:c, :d),
   ]
-  check_history(opening + [:rename(:e, :d), :rename(:a, :c), :save(:d, :section)])
+  check_rules(opening + [:rename(:e, :d), :rename(:a, :c), :save(:d, :section)])
 }
 
 type Issued = a | b | c | d

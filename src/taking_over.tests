@@ -1,16 +1,6 @@
 import ./renames { Moves }
 import ./reports
-
-// Reads pairs that are written as "a=1 b=2".
-fn pairs(text: Str) -> Map<Text, Text> {
-  var read = Map<Text, Text>()
-  for word in text.words() {
-    (name, value) = word.cut('=')
-    read[name] = value else panic("each name has a value")
-  }
-
-  read
-}
+import ./samples { pairs }
 
 // The pending rows, or the refusal, for a job whose latest set has "kept" and "old" at B, and which
 // has withdrawn "gone" at C. The watcher has seen "old" move to "moved".
