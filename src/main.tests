@@ -10,6 +10,10 @@ import ./office_model { Name, Office, Step, Wishes }
 import ./overwrites { Overwrites }
 import ./renames { Moves }
 import ./samples { copy_path, pairs }
+import ./end_to_end/commands {
+  changed_rows, every_command, first_rows, got, issue_command, issue_rows, link_warning, load_saved,
+  marked_rows, refusal_report, rows,
+}
 import ./end_to_end/machine {
   copy_count, has_file, link, on_machine, open_and_close, register_files, rename, save_in_place,
   set_mode, tree,
@@ -119,10 +123,6 @@ test "a backup that was issued doesn't pass for the old name of a sheet that's l
   })
 }
 
-fn link_warning(name: Str) -> Text {
-  "warn: a link isn't a sheet, so it's left out link=\"{name}\"\n"
-}
-
 test "a linked drawing is left out with one warning, however long the issue waits" with scenarios {
   with_office(() => {
     link("S-201.dwg", target: "a.dwg")
@@ -189,25 +189,6 @@ test "a wrong folder or command is refused" with scenarios {
     expect not on_machine(() => io.exists("jbo"))
     expect run_command("status").exit_code == 2
   })
-}
-
-// The rows of a transmittal or a pending list, on one line.
-fn rows(report: Str) -> Text {
-  (_, some(body)) = report.cut_text("Change\n") else return ""
-  body.lines().map(line => line.words().list().join(" ")).join("; ")
-}
-
-// Issues a set, and returns the rows of its transmittal.
-fn issue_rows(is_first: Bool = false) -> Text {
-  result = run_command(issue_command(is_first))
-  expect result.exit_code == 0
-  rows(result.stdout)
-}
-
-fn first_rows() -> Text { issue_rows(is_first: true) }
-
-fn issue_command(is_first: Bool) -> Text {
-  if is_first { "issue job --first" } else { "issue job" }
 }
 
 test "an issue set writes the table and the transmittal, and is logged" with scenarios {
@@ -308,7 +289,7 @@ test "a register whose number is too large to go on from is damaged" with scenar
     )
     write_file("job/A-101.dwg", "plan\n")
     before = register_files()
-    process = start_command(each(commands))
+    process = start_command(each(every_command))
     expect process.wait_for_exit(1s) == 1 and process.stdout() == ""
     expect process.stderr().contains(`register.json" is damaged`)
     expect register_files().keys().filter(name => name != ".watch-lock") == before.keys()
@@ -451,10 +432,6 @@ test "status and watch refuse a lost or old register too" with scenarios {
   })
 }
 
-const commands: List<Text> = [
-  "issue job", "issue job --first", "status job", "watch job", "get job a.dwg A", "pack job 1 out",
-]
-
 test "a lost or old register is refused while the revision table shows a later set" with scenarios {
   with_office(() => {
     _ = first_rows()
@@ -470,7 +447,7 @@ test "a lost or old register is refused while the revision table shows a later s
 
     write_file("job/a.dwg", "plan and window")
     before = register_files()
-    process = start_command(each(commands))
+    process = start_command(each(every_command))
     expect process.wait_for_exit(1s) == 1 and process.stdout() == ""
     expect process.stderr()
       == "sheet-register: \"job/register/revisions.csv\" has a revision "
@@ -484,7 +461,7 @@ test "a revision table that can't be read isn't taken for a missing one" with sc
   with_office(() => {
     _ = first_rows()
     set_mode("register/revisions.csv", 0)
-    result = run_command(each(commands))
+    result = run_command(each(every_command))
     expect result.exit_code == 1 and result.stderr.contains("revisions.csv")
   })
 }
@@ -686,12 +663,6 @@ test "nothing is issued while a sheet keeps changing" with scenarios {
       and process.stderr().contains(`"job/a.dwg" is still being saved`)
     expect read_file("job/register/register.json") is none
   })
-}
-
-// The rows of the watcher's pending list, once it has had time to notice a change.
-fn marked_rows() -> Text {
-  wait(1s)
-  rows(read_file("job/register/pending.txt") else panic("the watcher writes the list"))
 }
 
 test "the watcher marks and logs sheets as they're saved, put back, issued and deleted"
@@ -1185,18 +1156,6 @@ test "however late the watcher sees a history, it saves just the moves since the
   })
 }
 
-fn load_saved() -> (Register, Moves) {
-  on_machine(() => {
-    folder = io.Folder.open_to_read("job")
-    register = records.load_register(folder)
-    (register, records.load_moves(folder, register))
-  })
-}
-
-fn changed_rows(transmittal: Str) -> Text {
-  rows(transmittal).split_text("; ").filter(row => not row.ends_with("unchanged")).join("; ")
-}
-
 // Each row of the revision table, less the set that gave the letter.
 fn revision_rows() -> List<Text> {
   saved = read_file("job/register/revisions.csv") else panic("a set was issued")
@@ -1307,7 +1266,7 @@ test "a lost or old register is refused while a later set is kept" with scenario
 
     write_file("job/c.dwg", "plan and window")
     before = register_files()
-    process = start_command(each(commands))
+    process = start_command(each(every_command))
     expect process.wait_for_exit(1s) == 1 and process.stdout() == ""
     expect process.stderr()
       == "sheet-register: \"job/register/sets/set-002.txt\" already exists, "
@@ -1328,14 +1287,6 @@ test "the latest set is kept again if it's lost, whether or not anything is pend
     _ = issue_rows()
     expect read_file("job/register/sets/set-001.txt") == kept
   })
-}
-
-// What `get` prints, or none if it has no copy.
-fn got(name: Str, letters: Str) -> Text? {
-  result = run_command("get job {name} {letters}")
-  if result.exit_code == 0 { return result.stdout }
-  expect result.exit_code == 1 and result.stdout == "" and result.stderr.contains("no copy")
-  none
 }
 
 // Issues three sets, and leaves other work in the folder.
@@ -1853,10 +1804,6 @@ test "a job is taken over at the letters that status showed" with scenarios {
     expect result.stderr == "info: set issued set=1 sheets=3 new_revisions=3\n"
     expect read_file("job/register/transmittal-001.txt") == result.stdout
   })
-}
-
-fn refusal_report(reason: Str) -> CommandResult {
-  CommandResult { exit_code: 1, stderr: "sheet-register: can't issue {reason}\n" }
 }
 
 test "the table, get and pack use a sheet's own letter, and its next change goes on from there"
