@@ -1,11 +1,9 @@
 // These tests run the real main on a simulated machine.
-import codec
 import io
 import server/scenarios {
   CommandResult, check_all_or_nothing, check_concurrent, main_host, read_file, remove_file,
   run_command, set_disk_fault, start_command, wait, write_file,
 }
-import sha256
 import ./office_model { Name, Office, Step, Wishes }
 import ./overwrites { Overwrites }
 import ./renames { Moves }
@@ -18,6 +16,7 @@ import ./end_to_end/machine {
   copy_count, has_file, link, on_machine, open_and_close, register_files, rename, save_in_place,
   set_mode, tree,
 }
+import ./end_to_end/old_jobs { sheet_json, write_register, write_set }
 
 // Runs a test's commands in an office whose folder has two sheets.
 fn with_office(scene: fn()) {
@@ -69,23 +68,6 @@ test "a name that's only like an ignored one is a sheet" with scenarios {
     write_file("job/{name}", "x")
     expect rows(run_command("status job").stdout) == "{name} - A new"
   })
-}
-
-// Leaves the files of a set that had these sheets, each with the contents "plan\n".
-fn write_set(names: [Text], set_number: Int = 1) {
-  digest = "1b4025dc7b8d27cf38df85e77b20ed44a00851a2c28b338560560d85deded8e3"
-  sheet = `{"version": {"revision": "A", "digest": "DIGEST", "first_set": 1}, `.replace(
-    "DIGEST",
-    digest,
-  ) + `"old_revision": null, "event": "added"}`
-  entries = names.map(name => "\"{name}\": {sheet}").join(", ")
-  write_file(
-    "job/register/register.json",
-    `{"issued_at": "2027-01-04T09:30:00Z", "register": `
-      + "\{\"set_number\": {set_number}, \"sheets\": \{{entries}}}}",
-  )
-  write_file("job/register/transmittal-001.txt", "Transmittal for issue set 1\n")
-  for name in ["a.dwg", "b.dwg"] { remove_file("job/{name}") }
 }
 
 test "backups aren't sheets, and one that was issued is reported as deleted, once" with scenarios {
@@ -1668,30 +1650,9 @@ test "whatever fails, a job that catches up ends with its set and its copies" wi
   })
 }
 
-// The register of a job from before sets were kept. Its sheets are given as JSON.
-fn write_register(set_number: Int, issued_at: Str, sheets: [Text]) {
-  write_file(
-    "job/register/register.json",
-    "\{\"issued_at\": \"{issued_at}\", \"register\": "
-      + "\{\"set_number\": {set_number}, \"sheets\": \{{sheets.join(", ")}}}}",
-  )
-}
-
-fn sheet_json(name: Str, drawing: Str, letters: Str, first_set: Int, was: Str? = none) -> Text {
-  digest = codec.hex(sha256.sha256(drawing))
-  history = if was is some(earlier) {
-    "\"old_revision\": \"{earlier}\", \"event\": \"stayed\""
-  } else {
-    `"old_revision": null, "event": "added"`
-  }
-
-  "\"{name}\": \{\"version\": \{\"revision\": \"{letters}\", \"digest\": \"{digest}\", "
-    + "\"first_set\": {first_set}}, {history}}"
-}
-
 fn with_existing_job(scene: fn()) {
   scenarios.run(main, autostart: false, () => {
-    write_register(1, "2027-01-04T09:30:00Z", [
+    write_register(1, [
       sheet_json("A-101.dwg", "plan\n", "A", 1),
       sheet_json("A-102.dwg", "section\n", "A", 1),
     ])
@@ -1712,11 +1673,15 @@ test "an existing job catches up, and its sets are handed back" with scenarios {
       == CommandResult { stdout: "Nothing is pending for issue set 2.\n" }
 
     // The next set was interrupted once its register was saved.
-    write_register(2, "2027-01-06T16:00:00Z", [
-      sheet_json("A-101.dwg", "plan and door\n", "B", 2, was: "A"),
-      sheet_json("A-102.dwg", "section\n", "A", 1, was: "A"),
-      sheet_json("A-103.dwg", "roof\n", "A", 2),
-    ])
+    write_register(
+      2,
+      sheets: [
+        sheet_json("A-101.dwg", "plan and door\n", "B", 2, was: "A"),
+        sheet_json("A-102.dwg", "section\n", "A", 1, was: "A"),
+        sheet_json("A-103.dwg", "roof\n", "A", 2),
+      ],
+      issued_at: "2027-01-06T16:00:00Z",
+    )
     write_file("job/A-101.dwg", "plan and door\n")
     write_file("job/A-103.dwg", "roof\n")
     finished = run_command("issue job")
