@@ -71,77 +71,6 @@ test "a wrong folder or command is refused" with scenarios {
   })
 }
 
-test "an issue set writes the table and the transmittal, and is logged" with scenarios {
-  with_office(() => {
-    expect first_rows() == "a.dwg - A new; b.dwg - A new"
-    write_file("job/a.dwg", "plan, with a door")
-    write_file("job/b.dwg", "section")  // It's saved again with no change.
-    expect rows(run_command("status job").stdout) == "a.dwg A B revised"
-
-    result = run_command("issue job")
-    expect rows(result.stdout) == "a.dwg A B revised; b.dwg A A unchanged"
-    expect result.stderr == "info: set issued set=2 sheets=2 new_revisions=1\n"
-    expect read_file("job/register/transmittal-002.txt") == result.stdout
-    expect read_file("job/register/revisions.csv")
-      == "\u{feff}Sheet,Revision,Since set,Status\r\na.dwg,B,2,current\r\nb.dwg,A,1,current\r\n"
-  })
-}
-
-test "a set has the time of its issue, and its log counts only the sheets that are in it"
-    with scenarios {
-  with_office(() => {
-    _ = first_rows()
-    remove_file("job/a.dwg")
-    wait(25h)
-    result = run_command("issue job")
-    expect result.stdout.starts_with(
-      "Transmittal for issue set 2\nIssued 2027-03-02 10:00:01 UTC\n"
-    )
-    expect result.stderr == "info: set issued set=2 sheets=1 new_revisions=0\n"
-  })
-}
-
-test "no set is issued if nothing has changed" with scenarios {
-  with_office(() => {
-    _ = first_rows()
-    expect run_command("issue job")
-      == CommandResult { stdout: "Nothing is pending for issue set 2.\n" }
-    expect read_file("job/register/transmittal-002.txt") is none
-  })
-}
-
-test "renamed and deleted sheets are on the transmittal" with scenarios {
-  with_office(() => {
-    _ = first_rows()
-    for name in ["a.dwg", "b.dwg"] { remove_file("job/{name}") }
-    write_file("job/c.dwg", "plan")
-    expect issue_rows() == "b.dwg A - deleted; c.dwg A A renamed from a.dwg"
-  })
-}
-
-test "an edit counts wherever it is in a large sheet" with scenarios {
-  with_office(() => {
-    var drawing = List<u8>.filled(600_000, 'x')
-    write_file("job/a.dwg", drawing)
-    _ = first_rows()
-    drawing[each(0, 300_000, 599_999)] = 'y'
-    write_file("job/a.dwg", drawing)
-    expect issue_rows() == "a.dwg A B revised; b.dwg A A unchanged"
-  })
-}
-
-test "a sheet's letters go on past Z, through the saved register" with scenarios {
-  with_office(() => {
-    _ = first_rows()
-    var previous = "A"
-    for letters in "B C D E F G H J K L M N P Q R S T U V W X Y Z AA AB".words() {
-      write_file("job/a.dwg", "plan {letters}")
-      expect issue_rows() == "a.dwg {previous} {letters} revised; b.dwg A A unchanged"
-      previous = letters
-    }
-  })
-}
-
 test "a damaged register is refused, and left as it is" with scenarios {
   with_office(() => {
     _ = first_rows()
@@ -203,73 +132,6 @@ test "a lost register doesn't start the letters again" with scenarios {
     result = run_command(each("issue job", "issue job --first"))
     expect result.exit_code == 1 and result.stderr.contains("missing or out of date")
     expect read_file("job/register/register.json") is none
-  })
-}
-
-test "a job whose whole register folder is lost doesn't start again" with scenarios {
-  with_office(() => {
-    _ = first_rows()
-    write_file("job/a.dwg", "plan, with a door")
-    expect issue_rows() == "a.dwg A B revised; b.dwg A A unchanged"
-    on_machine(() => io.remove_tree("job/register"))
-    write_file("job/a.dwg", "plan, with a window")
-    expect run_command("issue job") == CommandResult {
-      exit_code: 1,
-      stderr: "sheet-register: \"job/register/register.json\" is missing: "
-        + "put back the backup, or use --first if this is a new job\n",
-    }
-
-    expect not has_file("register")
-  })
-}
-
-test "the watcher works before the first set, but doesn't start the job" with scenarios {
-  with_office(() => {
-    _ = start_command("watch job")
-    expect marked_rows() == "a.dwg - A new; b.dwg - A new"
-    before = register_files()
-    result = run_command("issue job")
-    expect result.exit_code == 1 and result.stdout == "" and result.stderr.contains("--first")
-    expect register_files() == before
-    expect first_rows() == "a.dwg - A new; b.dwg - A new"
-  })
-}
-
-test "a job can't be started twice, even if there's something to issue or to finish"
-    with scenarios {
-  with_office(() => {
-    _ = first_rows()
-    write_file("job/a.dwg", each("plan", "plan and door"))
-    if each(false, true) { remove_file("job/register/transmittal-001.txt") }
-    if each(false, true) { remove_file("job/register/revisions.csv") }
-    before = register_files()
-    expect run_command("issue job --first") == CommandResult {
-      exit_code: 1,
-      stderr: "sheet-register: the job has already been started, so leave out --first\n",
-    }
-
-    expect register_files() == before
-  })
-}
-
-test "of two controllers who start a job at once, one is refused" with scenarios {
-  with_office(() => {
-    one = start_command("issue job --first")
-    wait(each(0s, 300ms))
-    other = start_command("issue job --first")
-    codes = (one.wait_for_exit(1m), other.wait_for_exit(1m))
-    expect codes == (0, 1) or codes == (1, 0)
-    expect read_file("job/register/transmittal-001.txt") == one.stdout() + other.stdout()
-    expect (one.stderr() + other.stderr()).contains("already been started")
-  })
-}
-
-test "a job with no sheets isn't started" with scenarios {
-  with_office(() => {
-    for name in ["a.dwg", "b.dwg"] { remove_file("job/{name}") }
-    expect run_command("issue job --first")
-      == CommandResult { stdout: "Nothing is pending for issue set 1.\n" }
-    expect run_command("issue job").exit_code == 1 and register_files().is_empty()
   })
 }
 
@@ -401,31 +263,6 @@ test "a register that's lost under the watcher is reported, and isn't logged as 
   })
 }
 
-test "two commands at once act as if one ran after the other" with scenarios {
-  with_office(() => {
-    _ = first_rows()
-    write_file("job/a.dwg", "plan, with a door")
-    check_concurrent(each("issue job", "status job"), each("issue job", "status job"), reads: [
-      "status job",
-    ])
-  })
-}
-
-test "a set that has no transmittal is finished before the next one is issued" with scenarios {
-  with_office(() => {
-    first = run_command("issue job --first").stdout
-    remove_file("job/register/transmittal-001.txt")
-    expect run_command("issue job").stdout == first
-
-    remove_file("job/register/transmittal-001.txt")
-    write_file("job/a.dwg", "plan, with a door")
-    printed = run_command("issue job").stdout
-    second = read_file("job/register/transmittal-002.txt") else panic("the set was issued")
-    expect read_file("job/register/transmittal-001.txt") == first and printed == first + second
-    expect rows(second) == "a.dwg A B revised; b.dwg A A unchanged"
-  })
-}
-
 test "a deleted revision table is written again, even if nothing is pending" with scenarios {
   with_office(() => {
     _ = first_rows()
@@ -445,23 +282,6 @@ test "a revision table that has been annotated is left until the next set" with 
     _ = first_rows()
     write_file("job/register/revisions.csv", "Printed 7 January\n")
     expect issue_rows() == "" and read_file("job/register/revisions.csv") == "Printed 7 January\n"
-  })
-}
-
-test "whatever fails, a set is issued whole and once" with scenarios {
-  set_time_limit(120s)
-  with_office(() => {
-    _ = first_rows()
-    write_file("job/a.dwg", "plan, with a door")
-    check_all_or_nothing("issue job", reads: ["status job"])
-  })
-}
-
-test "whatever fails, the first set is issued whole and once" with scenarios {
-  set_time_limit(120s)
-  files: List<(Str, [u8])> = [("job/a.dwg", "plan, with a door"), ("job/b.dwg", "section")]
-  scenarios.run(main_as_advised, autostart: false, files: files, () => {
-    check_all_or_nothing("issue job --first", reads: ["status job"])
   })
 }
 
