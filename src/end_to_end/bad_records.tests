@@ -7,10 +7,43 @@ import ./commands { every_command, first_rows, issue_rows, marked_rows }
 import ./machine { copy_count, has_file, register_files, rename, set_mode }
 import ./old_jobs { write_set }
 
+// Issues the first set, and returns what register.json then holds.
+fn first_register() -> Text {
+  _ = first_rows()
+  read_file("job/register/register.json") else panic("a set was issued")
+}
+
+fn remove_records(names: [Text]) {
+  for name in names { remove_file("job/register/{name}") }
+}
+
+// Has the test run twice. The register is either replaced by its backup, or lost with these files.
+fn lose_or_put_back(backup: Str, lost_with: [Text] = []) {
+  remove_records(["register.json"])
+  if each(true, false) {
+    write_file("job/register/register.json", backup)
+  } else {
+    remove_records(lost_with)
+  }
+}
+
+fn out_of_date(evidence: Str) -> Text {
+  "sheet-register: {evidence}, so the register is missing or out of date\n"
+}
+
+// Each command has to stop at once, change no record, and leave set 2's transmittal unwritten.
+fn check_every_command_refuses(evidence: Str) {
+  before = register_files()
+  process = start_command(each(every_command))
+  expect process.wait_for_exit(1s) == 1 and process.stdout() == ""
+  expect process.stderr() == out_of_date(evidence)
+  expect before.all((name, text) => read_file("job/register/{name}") == text)
+  expect not has_file("register/transmittal-002.txt")
+}
+
 test "a damaged register is refused, and left as it is" with scenarios {
   with_office(() => {
-    _ = first_rows()
-    saved = read_file("job/register/register.json") else panic("a set was issued")
+    saved = first_register()
     damaged = each(
       "",
       "\{}",
@@ -106,23 +139,20 @@ test "a lost register doesn't start the letters again" with scenarios {
 
 test "a lost or old register is refused while any later transmittal is left" with scenarios {
   with_office(() => {
-    _ = first_rows()
-    backup = read_file("job/register/register.json") else panic("a set was issued")
+    backup = first_register()
     for drawing in ["plan, with a door", "plan, with two doors"] {
       write_file("job/a.dwg", drawing)
       _ = issue_rows()
     }
 
     // The first two transmittals have been filed somewhere else.
-    for number in ["001", "002"] { remove_file("job/register/transmittal-{number}.txt") }
-    remove_file("job/register/register.json")
-    if each(false, true) { write_file("job/register/register.json", backup) }
+    remove_records(["transmittal-001.txt", "transmittal-002.txt"])
+    lose_or_put_back(backup)
     write_file("job/a.dwg", each("plan", "another plan"))
     before = register_files()
     expect run_command(each("issue job", "issue job --first")) == CommandResult {
       exit_code: 1,
-      stderr: "sheet-register: \"job/register/transmittal-003.txt\" already exists, "
-        + "so the register is missing or out of date\n",
+      stderr: out_of_date(`"job/register/transmittal-003.txt" already exists`),
     }
 
     expect register_files() == before
@@ -131,12 +161,10 @@ test "a lost or old register is refused while any later transmittal is left" wit
 
 test "status and watch refuse a lost or old register too" with scenarios {
   with_office(() => {
-    _ = first_rows()
-    backup = read_file("job/register/register.json") else panic("a set was issued")
+    backup = first_register()
     write_file("job/a.dwg", "plan, with a door")
     _ = issue_rows()
-    remove_file("job/register/register.json")
-    if each(false, true) { write_file("job/register/register.json", backup) }
+    lose_or_put_back(backup)
     process = start_command(each("status job", "watch job"))
     expect process.wait_for_exit(1s) == 1 and process.stdout() == ""
     expect process.stderr().contains("so the register is missing or out of date")
@@ -145,61 +173,33 @@ test "status and watch refuse a lost or old register too" with scenarios {
 
 test "a lost or old register is refused while the revision table shows a later set" with scenarios {
   with_office(() => {
-    _ = first_rows()
-    backup = read_file("job/register/register.json") else panic("a set was issued")
+    backup = first_register()
     write_file("job/a.dwg", "plan and door")
     _ = issue_rows()
-    remove_file("job/register/transmittal-002.txt")
-    if each(true, false) {
-      write_file("job/register/register.json", backup)
-    } else {
-      for name in ["register.json", "transmittal-001.txt"] { remove_file("job/register/{name}") }
-    }
-
+    remove_records(["transmittal-002.txt"])
+    lose_or_put_back(backup, lost_with: ["transmittal-001.txt"])
     write_file("job/a.dwg", "plan and window")
-    before = register_files()
-    process = start_command(each(every_command))
-    expect process.wait_for_exit(1s) == 1 and process.stdout() == ""
-    expect process.stderr()
-      == "sheet-register: \"job/register/revisions.csv\" has a revision "
-        + "from set 2, so the register is missing or out of date\n"
-    expect before.all((name, text) => read_file("job/register/{name}") == text)
-    expect not has_file("register/transmittal-002.txt")
+    check_every_command_refuses(`"job/register/revisions.csv" has a revision from set 2`)
   })
 }
 
 test "a lost or old register is refused while a later set is kept" with scenarios {
   with_office(() => {
-    _ = first_rows()
-    backup = read_file("job/register/register.json") else panic("a set was issued")
+    backup = first_register()
     rename("a.dwg", "c.dwg")  // So the table shows nothing from set 2.
     _ = issue_rows()
-    remove_file("job/register/transmittal-002.txt")
-    if each(true, false) {
-      write_file("job/register/register.json", backup)
-    } else {
-      for name in ["register.json", "transmittal-001.txt", "revisions.csv"] {
-        remove_file("job/register/{name}")
-      }
-    }
-
+    remove_records(["transmittal-002.txt"])
+    lose_or_put_back(backup, lost_with: ["transmittal-001.txt", "revisions.csv"])
     write_file("job/c.dwg", "plan and window")
-    before = register_files()
-    process = start_command(each(every_command))
-    expect process.wait_for_exit(1s) == 1 and process.stdout() == ""
-    expect process.stderr()
-      == "sheet-register: \"job/register/sets/set-002.txt\" already exists, "
-        + "so the register is missing or out of date\n"
-    expect before.all((name, text) => read_file("job/register/{name}") == text)
-    expect not has_file("register/transmittal-002.txt") and copy_count() == 2
+    check_every_command_refuses(`"job/register/sets/set-002.txt" already exists`)
+    expect copy_count() == 2
   })
 }
 
 test "a register that's lost under the watcher is reported, and isn't logged as a set"
     with scenarios {
   with_office(() => {
-    _ = first_rows()
-    backup = read_file("job/register/register.json") else panic("a set was issued")
+    backup = first_register()
     watcher = start_command("watch job")
     wait(1s)
     if each(false, true) { remove_file("job/register/transmittal-001.txt") }
