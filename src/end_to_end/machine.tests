@@ -1,7 +1,9 @@
 // What the tests do to the files of the simulated machine. A `name` is inside the folder "job".
 import file_details
 import io
-import server/scenarios { main_host, read_file }
+import server/scenarios { main_host, read_file, remove_file, set_disk_fault, wait, write_file }
+
+pub type Gap = Int where 1 <= it <= 300  // in milliseconds
 
 // Runs `work` on the machine's disk. If it fails, so does the test.
 pub fn on_machine<R, E: Shown>(work: fn() -> R fails E) -> R {
@@ -54,4 +56,12 @@ pub fn tree(top: Str) -> Map<Text, Text?>? {
   entries = on_machine(() => io.walk("./{top}", _ => true))
   names = entries.filter(entry => entry.stat.kind is :file).map(entry => entry.name)
   Map.of(names, name => (name, read_file("{top}/{name}")))
+}
+
+// Keeps the watcher reading a file that has since been deleted, until the disk is set to `:ok`.
+pub fn keep_watcher_busy() {
+  write_file("job/survey.e57", "points")
+  set_disk_fault(:stalled("job/survey.e57"))
+  wait(1s)
+  remove_file("job/survey.e57")
 }
