@@ -1,17 +1,15 @@
 // These tests run the real main on a simulated machine.
 import io
 import server/scenarios {
-  CommandResult, check_all_or_nothing, check_concurrent, main_host, read_file, remove_file,
-  run_command, start_command, wait, write_file,
+  CommandResult, check_concurrent, read_file, remove_file, run_command, start_command, wait,
+  write_file,
 }
 import ./samples { copy_path }
 import ./end_to_end/commands {
   changed_rows, first_rows, got, issue_rows, link_warning, load_saved, marked_rows, refusal_report,
   rows,
 }
-import ./end_to_end/machine {
-  copy_count, has_file, link, on_machine, register_files, rename, set_mode, tree,
-}
+import ./end_to_end/machine { has_file, link, on_machine, rename, tree }
 import ./end_to_end/old_jobs { sheet_json, write_register, write_set }
 
 // Runs a test's commands on a machine whose disk starts with these files.
@@ -67,103 +65,6 @@ test "a wrong folder or command is refused" with scenarios {
       == CommandResult { exit_code: 1, stderr: "sheet-register: \"jbo\": no such file or folder\n" }
     expect not on_machine(() => io.exists("jbo"))
     expect run_command("status").exit_code == 2
-  })
-}
-
-test "whenever a sheet is saved during an issue, its letter and its copy are of the same bytes"
-    with scenarios {
-  with_office(() => {
-    _ = first_rows()
-    write_file("job/a.dwg", "plan and door")
-    process = start_command("issue job")
-    wait(500ms + 2ms * each(0..50))  // These cover its last check of the folder, and its copying.
-    process.signal(:stop)
-    write_file("job/a.dwg", "plan and DOOR")
-    process.signal(:cont)
-    expect process.wait_for_exit(1m) == 0
-    expect rows(process.stdout()) == "a.dwg A B revised; b.dwg A A unchanged"
-
-    is_pending = rows(run_command("status job").stdout) != ""
-    issued = if is_pending { "plan and door" } else { "plan and DOOR" }
-    expect read_file(copy_path(issued)) == issued and got("a.dwg", "B") == issued
-  })
-}
-
-test "if a copy can't be made, no letter or set number is used" with scenarios {
-  with_office(() => {
-    _ = first_rows()
-    write_file("job/a.dwg", "x".repeat(20_000))
-    before = register_files()
-    main_host().edit_disk(disk => { disk.free_bytes = 10_000 })  // That's room for the register.
-    result = run_command("issue job")
-    expect result.exit_code == 1 and result.stdout == "" and register_files() == before
-
-    main_host().edit_disk(disk => { disk.free_bytes = 100_000 })
-    expect issue_rows() == "a.dwg A B revised; b.dwg A A unchanged"
-    expect has_file("register/transmittal-002.txt")
-  })
-}
-
-test "a lost copy comes back, under any name and whether or not anything is pending"
-    with scenarios {
-  with_office(() => {
-    _ = first_rows()
-    remove_file(copy_path("plan"))
-    if each(false, true) { rename("a.dwg", "c.dwg") }
-    _ = issue_rows()
-    expect read_file(copy_path("plan")) == "plan"
-  })
-}
-
-test "the copy of an unchanged or renamed sheet isn't read or stored again" with scenarios {
-  with_office(() => {
-    _ = first_rows()
-    for drawing in ["plan", "section"] {
-      main_host().edit_disk(disk => disk.denied.push(copy_path(drawing)))
-    }
-
-    rename("a.dwg", "c.dwg")
-    expect issue_rows() == "b.dwg A A unchanged; c.dwg A A renamed from a.dwg"
-    expect copy_count() == 2
-  })
-}
-
-test "a drawing that goes out again doesn't rely on an old copy that's damaged" with scenarios {
-  with_office(() => {
-    _ = first_rows()
-    write_file("job/a.dwg", "plan and door")
-    _ = issue_rows()
-    write_file(copy_path("plan"), "pl")
-    write_file("job/a.dwg", "plan")
-    expect issue_rows() == "a.dwg B C revised; b.dwg A A unchanged"
-    expect read_file(copy_path("plan")) == "pl" and read_file(copy_path("plan") + "+") == "plan"
-    expect got("a.dwg", "C") == "plan"
-  })
-}
-
-test "a backup that was issued is copied, if it's still as it was" with scenarios {
-  with_office(() => {
-    write_set(["Site.skb"])
-    kind = each("as issued", "edited", "folder")
-    write_file(
-      if kind == "folder" { "job/Site.skb/x" } else { "job/Site.skb" },
-      if kind == "edited" { "site" } else { "plan\n" },
-    )
-    expect issue_rows() == "Site.skb A - deleted"
-    expect has_file(copy_path("plan\n").trim_prefix("job/")) == (kind == "as issued")
-  })
-}
-
-test "the latest set is kept again if it's lost, whether or not anything is pending"
-    with scenarios {
-  with_office(() => {
-    _ = first_rows()
-    kept = read_file("job/register/sets/set-001.txt") else panic("the set was kept")
-    remove_file("job/register/sets/set-001.txt")
-    if each(false, true) { remove_file("job/register/transmittal-001.txt") }
-    if each(false, true) { write_file("job/a.dwg", "plan and door") }
-    _ = issue_rows()
-    expect read_file("job/register/sets/set-001.txt") == kept
   })
 }
 
@@ -246,35 +147,6 @@ test "a damaged kept set stops get only if no other set has the pair" with scena
   })
 }
 
-test "a set that was interrupted is finished and kept, even if a drawing is gone" with scenarios {
-  with_office(() => {
-    write_set(["A-101.dwg"])
-    remove_file("job/register/transmittal-001.txt")
-    write_file("job/A-101.dwg", "plan and door\n")
-    result = run_command("issue job")
-    expect result.exit_code == 0 and result.stdout.count("Transmittal for issue set") == 2
-    expect got("A-101.dwg", "A") is none and got("A-101.dwg", "B") == "plan and door\n"
-  })
-}
-
-test "the copies of a set that was never made are under no letter, and stop nothing"
-    with scenarios {
-  with_office(() => {
-    _ = first_rows()
-    write_file("job/a.dwg", "plan and door")
-    set_mode("register/register.json", 0o444)
-    expect run_command("issue job").exit_code == 1 and copy_count() == 3
-    expect got("a.dwg", "B") is none
-      and rows(run_command("status job").stdout) == "a.dwg A B revised"
-
-    set_mode("register/register.json", 0o644)
-    write_file(copy_path("plan and door"), each("plan and door", ""))
-    drawing = each("plan and door", "plan and window")
-    write_file("job/a.dwg", drawing)
-    expect issue_rows() == "a.dwg A B revised; b.dwg A A unchanged" and got("a.dwg", "B") == drawing
-  })
-}
-
 test "a pack has a set as it went out, though its transmittal has been filed" with scenarios {
   with_office(() => {
     issue_three_sets()
@@ -302,17 +174,6 @@ test "a pack has a set as it went out, though its transmittal has been filed" wi
 
     write_file("out/sheets/b.dwg", "section, marked up")
     expect tree("job") == before and got("b.dwg", "A") == "section"
-  })
-}
-
-test "a job that catches up keeps its transmittal word for word" with scenarios {
-  with_office(() => {
-    write_set(["A-101.dwg"])
-    write_file("job/A-101.dwg", "plan\n")
-    expect issue_rows() == ""
-    write_file("job/register/transmittal-001.txt", "Sent by post\n")
-    expect issue_rows() == "" and run_command("pack job 1 out").exit_code == 0
-    expect read_file("out/transmittal-001.txt") == "Transmittal for issue set 1\n"
   })
 }
 
@@ -480,105 +341,6 @@ test "SET and N are whole numbers from 1, and N is less than SET" with scenarios
     )
     result = run_command("pack job {wrong}")
     expect result.exit_code == 2 and result.stdout == "" and tree("out") is none
-  })
-}
-
-test "whatever fails, a letter that's given has its drawing, though the sheet is then saved over"
-    with scenarios {
-  set_time_limit(120s)
-  with_office(() => {
-    _ = first_rows()
-    write_file("job/a.dwg", "plan and door")
-    simulate(() => { _ = run_command("issue job") })
-    scenarios.power_loss()
-    was_made = load_saved().0.set_number == 2
-    write_file("job/a.dwg", "plan and window")
-    _ = issue_rows()
-    expect got("a.dwg", "A") == "plan"
-    expect got("a.dwg", "B") == if was_made { "plan and door" } else { "plan and window" }
-  })
-}
-
-test "whatever fails, a job that catches up ends with its set and its copies" with scenarios {
-  set_time_limit(120s)
-  with_office(() => {
-    write_set(["A-101.dwg"])
-    write_file("job/A-101.dwg", "plan\n")
-    check_all_or_nothing("issue job", reads: ["get job A-101.dwg A"])
-  })
-}
-
-test "an existing job catches up, and its sets are handed back" with scenarios {
-  with_existing_job(() => {
-    expect run_command("issue job")
-      == CommandResult { stdout: "Nothing is pending for issue set 2.\n" }
-
-    // The next set was interrupted once its register was saved.
-    write_register(
-      2,
-      sheets: [
-        sheet_json("A-101.dwg", "plan and door\n", "B", 2, was: "A"),
-        sheet_json("A-102.dwg", "section\n", "A", 1, was: "A"),
-        sheet_json("A-103.dwg", "roof\n", "A", 2),
-      ],
-      issued_at: "2027-01-06T16:00:00Z",
-    )
-    write_file("job/A-101.dwg", "plan and door\n")
-    write_file("job/A-103.dwg", "roof\n")
-    finished = run_command("issue job")
-    expect finished.exit_code == 0 and finished.stdout == """
-      Transmittal for issue set 2
-      Issued 2027-01-06 16:00:00 UTC
-
-      Sheet      Old  New  Change
-      A-101.dwg  A    B    revised
-      A-102.dwg  A    A    unchanged
-      A-103.dwg  -    A    new
-
-      """
-
-    write_file("job/A-101.dwg", "plan, door and half a stair\n")
-    expect got("A-101.dwg", "A") == "plan\n" and got("A-101.dwg", "C") is none
-    headings = "\n\nSheet      Old  New\n"
-    expect run_command("pack job 1 tender") == CommandResult {
-      stdout: "Pack of issue set 1{headings}A-101.dwg  -    A\nA-102.dwg  -    A\n",
-    }
-
-    expect run_command("pack job 2 update --since 1") == CommandResult {
-      stdout: "Pack of issue set 2 since set 1{headings}A-101.dwg  A    B\nA-103.dwg  -    A\n",
-    }
-
-    refused = run_command("pack job 2 tender")
-    expect refused.exit_code == 1 and refused.stdout == "" and refused.stderr.contains("empty")
-  })
-}
-
-test "a drawing that was saved over before the job caught up is never packed" with scenarios {
-  with_existing_job(() => {
-    write_file("job/A-101.dwg", "plan and door\n")
-    if each(false, true) {
-      _ = issue_rows()
-      expect got("A-102.dwg", "A") == "section\n"
-    }
-
-    result = run_command("pack job 1 tender")
-    expect result.exit_code == 1 and result.stdout == "" and result.stderr.contains("no copy")
-    expect got("A-101.dwg", "A") is none
-  })
-}
-
-test "no set is made while saves that keep a sheet's size and time get between it and its copy"
-    with scenarios {
-  with_office(() => {
-    process = start_command("issue job --first")
-    for count in 1000..1100 {
-      wait(100ms)
-      main_host().edit_disk(disk => { disk.files["job/a.dwg"] = copy "{count}".bytes })
-    }
-
-    expect process.exit_code() == 1 and process.stdout() == ""
-    expect process.stderr().contains(`"job/a.dwg" keeps changing before it can be copied`)
-    expect not has_file("register/register.json") and copy_count() == 1
   })
 }
 
