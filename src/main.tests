@@ -11,12 +11,12 @@ pub fn with_files(files: [(Str, [u8])], scene: fn()) {
   scenarios.run(main, autostart: false, files: files, scene)
 }
 
-// The same, in an office whose folder has two sheets.
+// Runs a test's commands in an office whose folder has two sheets.
 pub fn with_office(scene: fn()) {
   with_files([("job/a.dwg", "plan"), ("job/b.dwg", "section")], scene)
 }
 
-// The same, for a job that was taken over with its plan at D and its section at K.
+// Runs a test's commands on a job that was taken over with its plan at D and its section at K.
 pub fn with_taken_over_job(scene: fn()) {
   with_files([("job/A-101.dwg", "plan\n"), ("job/A-102.dwg", "section\n")], () => {
     expect run_command("issue job --first --at A-101.dwg=D --at A-102.dwg=K").exit_code == 0
@@ -27,7 +27,7 @@ pub fn with_taken_over_job(scene: fn()) {
 // That job's row for a plan that has been renamed and edited.
 pub const plan_followed = "A-201.dwg D E revised, renamed from A-101.dwg"
 
-// The same, for a job whose first set was issued before sets were kept.
+// Runs a test's commands on a job whose first set was issued before sets were kept.
 pub fn with_existing_job(scene: fn()) {
   with_files([], () => {
     write_register(1, [

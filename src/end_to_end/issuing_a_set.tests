@@ -3,8 +3,9 @@ import server/scenarios {
   CommandResult, check_all_or_nothing, check_concurrent, read_file, remove_file, run_command, wait,
   write_file,
 }
-import ../main { with_office }
-import ./commands { first_rows, issue_rows, rows }
+import ../main { with_files, with_office, with_taken_over_job }
+import ../samples { pairs }
+import ./commands { first_rows, issue_rows, refusal_report, rows }
 
 test "an issue set writes the table and the transmittal, and is logged" with scenarios {
   with_office(() => {
@@ -74,6 +75,47 @@ test "a sheet's letters go on past Z, through the saved register" with scenarios
       expect issue_rows() == "a.dwg {previous} {letters} revised; b.dwg A A unchanged"
       previous = letters
     }
+  })
+}
+
+test "the next letter passes over I and O, and rolls over at Z" with scenarios {
+  with_files([], () => {
+    letters = pairs("101=H 102=N 103=Z 104=AZ 105=ZZ")
+    for number, _ in letters { write_file("job/A-{number}.dwg", "sheet {number}\n") }
+    options = letters.map((number, letter) => " --at A-{number}.dwg={letter}").join("")
+    expect run_command("issue job --first{options}").exit_code == 0
+    for number, _ in letters {
+      write_file("job/A-{number}.dwg", "sheet {number}, revised\n")
+    }
+
+    expect run_command("status job") == CommandResult {
+      stdout: """
+        Pending for issue set 2
+
+        Sheet      Old  New  Change
+        A-101.dwg  H    J    revised
+        A-102.dwg  N    P    revised
+        A-103.dwg  Z    AA   revised
+        A-104.dwg  AZ   BA   revised
+        A-105.dwg  ZZ   AAA  revised
+
+        """,
+    }
+  })
+}
+
+test "a deleted sheet that comes back goes on from its last letter" with scenarios {
+  with_taken_over_job(() => {
+    write_file("job/A-103.dwg", "roof\n")
+    expect run_command("issue job --at A-103.dwg=C").exit_code == 0
+    for name in ["A-102.dwg", "A-103.dwg"] { remove_file("job/{name}") }
+    _ = issue_rows()
+    write_file("job/A-102.dwg", "section\n")
+    write_file("job/A-103.dwg", "roof and hatch\n")
+    expect rows(run_command("status job").stdout)
+      == "A-102.dwg K K restored; A-103.dwg C D revised, restored"
+    expect run_command("status job --at A-103.dwg=C")
+      == refusal_report("A-103.dwg at C: it has gone out before, and its next letter is D")
   })
 }
 

@@ -3,7 +3,8 @@ import file_details
 import io
 import server/scenarios { main_host, read_file, remove_file, set_disk_fault, wait, write_file }
 
-pub type Gap = Int where 1 <= it <= 300  // in milliseconds
+// A drawn wait between two changes to the files, in milliseconds.
+pub type Gap = Int where 1 <= it <= 300
 
 // Runs `work` on the machine's disk. If it fails, so does the test.
 pub fn on_machine<R, E: Shown>(work: fn() -> R fails E) -> R {

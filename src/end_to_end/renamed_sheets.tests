@@ -76,6 +76,24 @@ test "a letter stays with its name when sheets are renumbered onto each other's"
   })
 }
 
+test "a letter stays with its name without the watcher too" with scenarios {
+  with_taken_over_job(() => {
+    expect pending_rows("102=plan 103=section", seen: "")
+      == "A-101.dwg D - deleted; A-102.dwg K L revised; A-103.dwg - A new"
+  })
+}
+
+test "a sheet that's renamed onto a withdrawn name doesn't take it back to an earlier letter"
+    with scenarios {
+  with_taken_over_job(() => {
+    remove_file("job/A-102.dwg")
+    _ = issue_rows()
+    rename("A-101.dwg", "A-102.dwg")
+    expect rows(run_command("status job").stdout)
+      == "A-101.dwg D - deleted; A-102.dwg K L revised, restored"
+  })
+}
+
 test "names that differ in case are two sheets" with scenarios {
   with_office(() => {
     _ = first_rows()
