@@ -1,5 +1,15 @@
-// Notices when a sheet that was renamed over another has been put back, and the other has too. It
-// goes by the events alone, since a file may have changed again before it could be read.
+// What the watcher believes about which file is which sheet. It goes by the sightings alone, since
+// a file may have changed again before it could be read.
+//
+// After a rename, the file under the new name is taken for the sheet that left the old one. The
+// `Moves` say so, and they're all that an issue gets to see. If that name was another sheet's, the
+// rename may have been a mistake, so `Overwrites` remembers enough to notice when it's undone. Here
+// sheet b is renamed over sheet a, and then both are put back:
+//
+//   Sighting       File a is  File b is  What's remembered
+//   renamed(b, a)  sheet b    vacated    b is a stray at a, and each name waits for its own sheet
+//   saved(a)       sheet b    vacated    b has been saved over, which may be only an edit
+//   saved(b)       sheet a    sheet b    nothing, since both halves have been seen
 import ./register { Register }
 import ./renames { Moves }
 
@@ -16,7 +26,12 @@ pub type Overwrites {
 
 // A sheet that has been renamed into another's place. Either half of undoing that could be ordinary
 // work, so nothing changes until there are both.
-type Stray { at: Text, left: Text, is_saved_over: Bool = false, put_back_at: Text? = none }
+type Stray {
+  at: Text,                     // the other sheet's name
+  left: Text,                   // the name that it came from
+  is_saved_over: Bool = false,  // one half: the file at `at` has been replaced
+  put_back_at: Text? = none,    // the other: a file has been saved where this sheet is waited for
+}
 
 // Takes up from an earlier watcher, whose moves only show the overwrites of issued names.
 pub fn Overwrites.new(register: Register, moves: Moves) -> Overwrites {
@@ -54,26 +69,23 @@ pub fn Overwrites.note(edit self, edit moves: Moves, register: Register, sightin
 
 fn Overwrites.note_rename(edit self, edit moves: Moves, register: Register, from: Str, to: Str) {
   sheet: Text = moves.sheet_at(register, from) else return @note_save(edit moves, to)
-  was_vacant = @vacated.swap_remove(to)
-  owner: Text? = @owners.get(to) else (if was_vacant { none } else { moves.sheet_at(register, to) })
-  _ = @clear_place(edit moves, to)
-  moves.follow(register, from, to)
-  @vacated.add(from)
 
-  // A stray that moves on is no longer waited for where it came from.
-  var left: Text = from
-  if @strays.get(sheet)?.at == from and @strays.swap_remove(sheet) is some(stray) {
-    left = stray.left
-    if @owners.get(left) == sheet { _ = @owners.swap_remove(left) }
+  // These two come before the move, since they ask what was at `to`. The owner comes first, since
+  // putting a stray back changes the owners.
+  owner = @owner_of(moves, register, to)
+  if @stray_at(moves, to) is some(stray) {
+    @strays[stray].is_saved_over = true
+    _ = @put_back_if_undone(edit moves, stray)
   }
 
-  if owner is some(other) and other != sheet {
-    @strays[sheet] = Stray { at: to, left }
-    if edit @strays.get(other) is some(stray) { stray.put_back_at = none }
+  moves.follow(register, from, to)
+  _ = @vacated.swap_remove(to)
+  @vacated.add(from)
 
-    // It may be put back under the name that it left, or the one that it was issued under.
-    (@owners[to], @owners[left]) = (other, sheet)
-    if @vacated.has(sheet) { _ = @owners.get_or_insert(sheet, sheet) }
+  // The sheet's last overwrite is ended before a new one is noted, since it's only ever one stray.
+  left = @move_on(sheet, from)
+  if owner is some(other) and other != sheet {
+    @add_stray(sheet, Stray { at: to, left }, other)
   } else {
     _ = @owners.swap_remove(to)
   }
@@ -83,7 +95,12 @@ fn Overwrites.note_rename(edit self, edit moves: Moves, register: Register, from
 fn Overwrites.note_save(edit self, edit moves: Moves, saved: Str) {
   _ = @vacated.swap_remove(saved)
   var name: Text = saved
-  while @clear_place(edit moves, name) {
+  loop {
+    if @stray_at(moves, name) is some(stray) {
+      @strays[stray].is_saved_over = true
+      if not @put_back_if_undone(edit moves, stray) { return }  // It may only have been edited.
+    }
+
     owner = copy (@owners.get(name) else return)
     if edit @strays.get(owner) is some(stray) and moves.issued_names.get(stray.at) == owner {
       stray.put_back_at = name
@@ -95,14 +112,42 @@ fn Overwrites.note_save(edit self, edit moves: Moves, saved: Str) {
   }
 }
 
-// Notes that the file at this name has been replaced. Returns false if it was a stray that hasn't
-// been put back, since this may then be only an edit of that sheet.
-fn Overwrites.clear_place(edit self, edit moves: Moves, name: Str) -> Bool {
-  sheet = copy (moves.issued_names.get(name) else return true)
-  edit stray = @strays.get(sheet) else return true
-  if stray.at != name { return true }
-  stray.is_saved_over = true
-  home = copy (stray.put_back_at else return false)
+// The sheet that a rename to this name would displace: the one that's waited for there, or else the
+// one that's there now.
+fn Overwrites.owner_of(self, moves: Moves, register: Register, name: Str) -> Text? {
+  @owners.get(name) else (if @vacated.has(name) { none } else { moves.sheet_at(register, name) })
+}
+
+fn Overwrites.stray_at(self, moves: Moves, name: Str) -> Text? {
+  sheet = try moves.issued_names.get(name)
+  if @strays.get(sheet)?.at == name { sheet } else { none }
+}
+
+// Notes that a sheet has left `from`, and returns the name that it would be put back under. If it
+// was a stray there, that's still the name that it left before, where it's no longer waited for.
+fn Overwrites.move_on(edit self, sheet: Str, from: Str) -> Text {
+  if @strays.get(sheet)?.at == from and @strays.swap_remove(sheet) is some(stray) {
+    if @owners.get(stray.left) == sheet { _ = @owners.swap_remove(stray.left) }
+    return stray.left
+  }
+
+  from
+}
+
+fn Overwrites.add_stray(edit self, sheet: Str, stray: Stray, displaced: Str) {
+  @strays[sheet] = stray
+
+  // If the displaced sheet is a stray that was half put back, that half has been lost.
+  if edit @strays.get(displaced) is some(other) { other.put_back_at = none }
+
+  // The stray may be put back under the name that it left, or the one that it was issued under.
+  (@owners[stray.at], @owners[stray.left]) = (displaced, sheet)
+  if @vacated.has(sheet) { _ = @owners.get_or_insert(sheet, sheet) }
+}
+
+// Puts a stray back if both halves of the undoing have been seen, and returns whether they have.
+fn Overwrites.put_back_if_undone(edit self, edit moves: Moves, sheet: Str) -> Bool {
+  Stray { is_saved_over: true, put_back_at: some(home), .. } = copy @strays[sheet] else return false
   @put_back(edit moves, sheet, home)
   true
 }
