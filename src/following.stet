@@ -1,5 +1,6 @@
-// Saves the renames that the watcher sees. It reads no sheet, so it's done before an issue has
-// waited for the folder to be still.
+// Turns the watcher's events into sightings, decides which set each counts toward, and saves the
+// moves that result. overwrites.stet says what a sighting means. No sheet is read here, so a rename
+// is saved before an issue has waited for the folder to be still.
 import io
 import logging
 import system
@@ -12,21 +13,23 @@ import ./renames { Moves }
 
 pub type Follower {
   top: Path,
-  set_number: Int,
+  set_number: Int,                 // the set that the trail comes after
   departure: unix.Change? = none,  // the first half of the latest rename
   trail: Trail = Trail {},
   overwrites: Overwrites,  // as of the saved moves
   disturbed: Set<Text>,    // names whose next save may put a sheet back
 }
 
-// What has been seen since the follower learned of its set. Each Size is a position among the
-// sightings.
+// What has happened since the follower learned of its set, in order. Each Size is a position among
+// the entries.
 type Trail {
-  sightings: List<Sighting> = [],
-  first_unsaved: Size = 0,
-  vacated_at: Map<Text, Size> = Map(),  // names that a rename has left, and no file has taken since
-  register_saved_at: Size? = none,      // set until the register has been read again
+  entries: List<Entry> = [],
+  first_unsaved: Size? = none,      // the first sighting that hasn't gone into the saved moves
+  register_saved_at: Size? = none,  // set until the register has been read again
 }
+
+// Only a sighting can change the moves. The others help to tell which set it counts toward.
+type Entry = sighted(Sighting) | arrived(Text) | events_lost
 
 pub fn Follower.start(top: Path) -> Follower {
   folder = io.Folder.open_to_read(top)
@@ -77,7 +80,7 @@ fn Follower.note(edit self, change: unix.Change) {
     }
     :events_lost => {
       logging.warn("too many changes at once, so renames may have been missed", [])
-      @trail.vacated_at.clear()
+      @trail.entries.push(:events_lost)
     }
     else => {}
   }
@@ -85,56 +88,83 @@ fn Follower.note(edit self, change: unix.Change) {
 
 fn Follower.note_rename(edit self, from: Str, to: Str) {
   for name in [from, to] { @disturbed.add(name) }
-  @trail.note_rename(from, to)
+  @trail.note_sighting(:renamed(from, to))
 }
 
 // Only the first save after a rename says anything new, and the trail would grow with the others.
 fn Follower.note_save(edit self, name: Str) {
-  if @disturbed.swap_remove(name) { @trail.sightings.push(:saved(name)) }
+  if @disturbed.swap_remove(name) { @trail.note_sighting(:saved(name)) }
 }
 
+// If it fails, the follower is as it was, so the next call can try again.
 fn Follower.save(edit self) {
   folder = io.Folder.open_to_read(@top)
   register = records.load_register(folder)
   saved = records.load_moves(folder, register)
 
-  // A set that's finished after a crash is saved again, and then its moves still stand.
-  new_set_at = if register.set_number == @set_number { none } else { @trail.register_saved_at }
-  var moves = if new_set_at is none { copy saved } else { Moves { after_set: register.set_number } }
-  var (overwrites, first) = match new_set_at {
-    some(at) => (Overwrites.new(register, moves), @trail.first_missed_by(register, at))
-    none => (copy @overwrites, @trail.first_unsaved)
-  }
+  // A set that's finished after a crash is saved again under its own number, and isn't a new one.
+  if register.set_number != @set_number and @trail.register_saved_at is some(saved_at) {
+    @save_sightings(register, saved, @trail.first_missed_by(register, saved_at), is_new_set: true)
+    (@set_number, @trail) = (register.set_number, Trail {})
+  } else {
+    if @trail.first_unsaved is some(first) {
+      @save_sightings(register, saved, first, is_new_set: false)
+    }
 
-  for sighting in @trail.sightings[first..] { overwrites.note(edit moves, register, sighting) }
-  if moves != saved { records.save_moves(@top, moves) }
-  @overwrites = overwrites
-  if new_set_at is not none { (@set_number, @trail) = (register.set_number, Trail {}) }
-  @trail.first_unsaved = @trail.sightings.size
-  @trail.register_saved_at = none
+    (@trail.first_unsaved, @trail.register_saved_at) = (none, none)
+  }
 }
 
-fn Trail.note_rename(edit self, from: Str, to: Str) {
-  @vacated_at[from] = @sightings.size
-  @sightings.push(:renamed(from, to))
+// Takes the sightings from `first` on into the moves and the overwrites. A new set starts with no
+// moves, since any that were saved before the follower learned of it may have gone out in it.
+fn Follower.save_sightings(
+  edit self,
+  register: Register,
+  saved: Moves,
+  first: Size,
+  is_new_set: Bool,
+) {
+  var moves = if is_new_set { Moves { after_set: register.set_number } } else { copy saved }
+
+  // An overwrite can't be undone once it has gone out. The follower isn't told of that set if
+  // events are lost, or if it's issued from another machine.
+  is_afresh = is_new_set or @overwrites.after_set != register.set_number
+  var overwrites = if is_afresh { Overwrites.new(register, moves) } else { copy @overwrites }
+  for entry in @trail.entries[first..] {
+    if entry is :sighted(sighting) { overwrites.note(edit moves, register, sighting) }
+  }
+
+  if moves != saved { records.save_moves(@top, moves) }
+  @overwrites = overwrites
+}
+
+fn Trail.note_sighting(edit self, take sighting: Sighting) {
+  @first_unsaved = @first_unsaved else @entries.size
+  @entries.push(:sighted(sighting))
 }
 
 fn Trail.note_arrival(edit self, name: Str) {
-  _ = @vacated_at.swap_remove(name)
-  if name == records.register_path { @register_saved_at = @sightings.size }
+  @entries.push(:arrived(name))
+  if name == records.register_path { @register_saved_at = @entries.size }
 }
 
-fn Trail.has_news(self) -> Bool {
-  @first_unsaved < @sightings.size or @register_saved_at is not none
-}
+fn Trail.has_news(self) -> Bool { @first_unsaved is not none or @register_saved_at is not none }
 
 // Finds the first rename that came too late for a new set, which was saved at `saved_at`. An issue
-// reads the folder a moment before it saves, so that's earlier if the set has a name that has been
-// vacant since.
+// reads the folder a moment before it saves, so that's earlier if the set has a name that a rename
+// had left, and that no file has taken since.
 fn Trail.first_missed_by(self, register: Register, saved_at: Size) -> Size {
-  var first = saved_at
-  for name, at in @vacated_at {
-    if register.is_in_set(name) { first = min(first, at) }
+  var first = saved_at, used_later = Set<Text>()
+  for at, entry in reverse @entries {
+    match entry {
+      :sighted(:renamed(from, _)) => {
+        if register.is_in_set(from) and not used_later.has(from) { first = min(first, at) }
+        used_later.add(from)
+      }
+      :sighted(:saved(_)) => {}  // A write can be reported under a name that its file has lost.
+      :arrived(name) => used_later.add(name)
+      :events_lost => break  // A file may have taken any name.
+    }
   }
 
   first

@@ -18,7 +18,7 @@ pub type Sighting = renamed(from: Text, to: Text) | saved(Text)
 
 // Sheets are known here by the names that they were issued under.
 pub type Overwrites {
-  after_set: Size,
+  pub readonly after_set: Size,
   vacated: Set<Text> = Set(),        // names that a sheet has left, and no file has taken since
   owners: Map<Text, Text> = Map(),   // by name, the sheet that may yet be put back there
   strays: Map<Text, Stray> = Map(),  // by sheet
@@ -58,9 +58,8 @@ pub fn Overwrites.new(register: Register, moves: Moves) -> Overwrites {
 // The names where a sheet may yet be put back.
 pub fn Overwrites.awaited(self) -> List<Text> { @owners.keys() }
 
-// Brings the moves up to date.
+// Brings the moves up to date. They and the register have to be for the same set as `self`.
 pub fn Overwrites.note(edit self, edit moves: Moves, register: Register, sighting: Sighting) {
-  if @after_set != moves.after_set { self = Overwrites.new(register, moves) }
   match sighting {
     :renamed(from, to) => @note_rename(edit moves, register, from, to)
     :saved(name) => @note_save(edit moves, name)
