@@ -5,11 +5,13 @@ import error
 import io
 import json { Json }
 import sha256
+import ./numbered_files
 import ./records
 import ./register { Register, Version }
 
 const folder_name = "sets"
 pub const folder_path: Text = "{records.folder_name}/{folder_name}"
+const prefix = "set"
 
 // The sheets that were in one set, by their names at the time.
 pub data Listing { set_number: Size, sheets: Map<Text, Version> }
@@ -42,24 +44,14 @@ pub fn Listing.differences(self, held: Listing) -> List<Text> {
   names.filter(name => @sheets.get(name)?.revision != held.sheets.get(name)?.revision).sorted()
 }
 
-fn file_name(set_number: Int) -> Text { "set-{set_number.zero_pad(3)}.txt" }
+fn file_name(set_number: Int) -> Text { numbered_files.name(prefix, set_number) }
 
 pub fn path_of(set_number: Int) -> Text { "{folder_path}/{file_name(set_number)}" }
-
-// Returns none if the name isn't a kept set's.
-fn number_in(name: Str) -> Int? {
-  rest = try name.strip_prefix("set-")
-  digits = try rest.strip_suffix(".txt")
-  digits.parse_digits(10)
-}
-
-expect number_in(file_name(7)) == 7 and number_in(file_name(1000)) == 1000
-expect number_in(each(".set-007.txt", "set-007.txt.bak", "set-.txt")) is none
 
 // The numbers of the sets that have been kept, in order.
 pub fn numbers(folder: io.Folder) -> List<Int> {
   names = folder.list_names(folder_path) catch io.Error { reason: :missing, .. } { [] }
-  names.filter_map(name => number_in(name)).sorted()
+  names.filter_map(name => numbered_files.number_in(prefix, name)).sorted()
 }
 
 pub fn is_kept(store: io.Folder, set_number: Int) -> Bool {

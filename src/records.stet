@@ -4,6 +4,7 @@ import io
 import json { Json }
 import ./copies
 import ./kept_sets
+import ./numbered_files
 import ./register { Register }
 import ./renames { Moves }
 import ./reports
@@ -11,6 +12,7 @@ import ./reports
 pub const folder_name = "register"
 const register_name = "register.json"
 pub const register_path: Text = "{folder_name}/{register_name}"
+const transmittal_prefix = "transmittal"
 const moves_name = "moves.json"
 const table_name = "revisions.csv"
 const table_path: Text = "{folder_name}/{table_name}"
@@ -126,20 +128,11 @@ pub fn load_register(sheets: io.Folder) -> Register {
   latest_set(sheets)?.register else Register {}
 }
 
-pub fn transmittal_name(set_number: Int) -> Text { "transmittal-{set_number.zero_pad(3)}.txt" }
-
-// Returns none if the name isn't a transmittal's.
-fn transmittal_number(name: Str) -> Int? {
-  rest = try name.strip_prefix("transmittal-")
-  digits = try rest.strip_suffix(".txt")
-  digits.parse_digits(10)
+pub fn transmittal_name(set_number: Int) -> Text {
+  numbered_files.name(transmittal_prefix, set_number)
 }
 
-expect transmittal_number(transmittal_name(7)) == 7
-expect transmittal_number(transmittal_name(1000)) == 1000
-
-expect transmittal_number(each("transmittal-007.pdf", "transmittal-007 sent.txt", "007.txt"))
-  is none
+fn transmittal_number(name: Str) -> Int? { numbered_files.number_in(transmittal_prefix, name) }
 
 // Writes the set's files, and returns its transmittal. That comes last, so that nobody can be sent
 // letters that the register doesn't have, or a set that isn't kept. A kept set has to follow the
