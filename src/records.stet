@@ -1,4 +1,6 @@
-// The files that the program keeps in FOLDER/register.
+// The files that the program keeps in FOLDER/register. Here and in the other modules, `folder` is
+// FOLDER, which is only ever opened to read, and `store` is FOLDER/register. `top` is FOLDER's
+// path.
 import error
 import io
 import json { Json }
@@ -21,10 +23,16 @@ const table_path: Text = "{folder_name}/{table_name}"
 pub data IssueSet { issued_at: Moment, register: Register }
 pub IssueSet is Json { is_saved = true }
 
-pub fn open(top: Path) -> io.Folder { io.Folder.open_or_create("{top}/register") }
+// This can't use `folder_name`. In a Path that would count as data, and a link there would be
+// refused with another message.
+fn store_path(top: Path) -> Path { "{top}/register" }
+
+expect store_path("job").display() == "job/{folder_name}"
+
+pub fn open(top: Path) -> io.Folder { io.Folder.open_or_create(store_path(top)) }
 
 // Returns none if no set has been issued.
-pub fn latest_set(sheets: io.Folder) -> IssueSet? {
+pub fn latest_set(folder: io.Folder) -> IssueSet? {
   claim if succeeds and result is some(set) {
     any io.Folder.read(_, path, _) returned saved {
       path == register_path and json.means_as_saved(json.unmarked(saved), set)
@@ -66,36 +74,36 @@ pub fn latest_set(sheets: io.Folder) -> IssueSet? {
   }
 
   // The register is read last, or a set that's issued in between would make it look old.
-  names = sheets.list_names(folder_name) catch io.Error { reason: :missing, .. } { [] }
-  revisions = sheets.read(table_path) catch io.Error { reason: :missing, .. } { [] }
-  kept = kept_sets.numbers(sheets)
-  latest = load<IssueSet>(sheets, register_path)
+  names = folder.list_names(folder_name) catch io.Error { reason: :missing, .. } { [] }
+  revisions = folder.read(table_path) catch io.Error { reason: :missing, .. } { [] }
+  kept = kept_sets.numbers(folder)
+  latest = load<IssueSet>(folder, register_path)
 
   // Every set has a number and a sheet. If either field is left out, it reads as an empty
   // register's.
   if latest is some(set) and (set.register.set_number == 0 or set.register.sheets.is_empty()) {
     fail error.other(
-      "{sheets.name_of(register_path)} is damaged: it has no set number or no sheets"
+      "{folder.name_of(register_path)} is damaged: it has no set number or no sheets"
     )
   }
 
   set_number = latest?.register.set_number else 0
   if set_number == Size.largest() {
     fail error.other(
-      "{sheets.name_of(register_path)} is damaged: its set number is too large to go on from"
+      "{folder.name_of(register_path)} is damaged: its set number is too large to go on from"
     )
   }
 
   // A register that was lost, or restored from a backup, would reuse letters. Any later transmittal
   // shows that, even if the very next one has been filed somewhere else.
   if names.first_where(name => (transmittal_number(name) else 0) > set_number) is some(later) {
-    path = sheets.name_of("{folder_name}/{later}")
+    path = folder.name_of("{folder_name}/{later}")
     fail error.other("{path} already exists, so the register is missing or out of date")
   }
 
   // So does the revision table, if they all have been.
   if reports.sets_in_table(revisions).max() is some(later) and later > set_number {
-    path = sheets.name_of(table_path)
+    path = folder.name_of(table_path)
     fail error.other(
       "{path} has a revision from set {later}, so the register is missing or out of date"
     )
@@ -103,19 +111,19 @@ pub fn latest_set(sheets: io.Folder) -> IssueSet? {
 
   // A kept set shows it even if that set gave no new letter.
   if kept.max() is some(later) and later > set_number {
-    path = sheets.name_of(kept_sets.path_of(later))
+    path = folder.name_of(kept_sets.path_of(later))
     fail error.other("{path} already exists, so the register is missing or out of date")
   }
 
   latest
 }
 
-fn load<T: Json + Owned>(sheets: io.Folder, path: Str) -> T? {
-  saved = sheets.read(path) catch io.Error { reason: :missing, .. } { return none }
-  json.decode_saved<T>(saved) catch e { fail error.other("{sheets.name_of(path)} is damaged: {e}") }
+fn load<T: Json + Owned>(folder: io.Folder, path: Str) -> T? {
+  saved = folder.read(path) catch io.Error { reason: :missing, .. } { return none }
+  json.decode_saved<T>(saved) catch e { fail error.other("{folder.name_of(path)} is damaged: {e}") }
 }
 
-pub fn load_register(sheets: io.Folder) -> Register {
+pub fn load_register(folder: io.Folder) -> Register {
   claim if succeeds {
     last latest_set returned latest
       and if latest is some(set) {
@@ -125,7 +133,7 @@ pub fn load_register(sheets: io.Folder) -> Register {
       }
   }
 
-  latest_set(sheets)?.register else Register {}
+  latest_set(folder)?.register else Register {}
 }
 
 pub fn transmittal_name(set_number: Int) -> Text {
@@ -137,29 +145,29 @@ fn transmittal_number(name: Str) -> Int? { numbered_files.number_in(transmittal_
 // Writes the set's files, and returns its transmittal. That comes last, so that nobody can be sent
 // letters that the register doesn't have, or a set that isn't kept. A kept set has to follow the
 // register, or a crash between the two would make the register look old.
-pub fn publish(folder: io.Folder, set: IssueSet, has_table: Bool = false) -> Text {
+pub fn publish(store: io.Folder, set: IssueSet, has_table: Bool = false) -> Text {
   claim if succeeds { save_transmittal returned _ }
   claim before kept_sets.keep(_, _, _) { has_table or save_table returned _ }
   claim before save_transmittal(_, _, _) { kept_sets.keep returned _ }
 
-  save_register(folder, set)
-  if not has_table { save_table(folder, set.register) }
+  save_register(store, set)
+  if not has_table { save_table(store, set.register) }
   transmittal = reports.transmittal(set.register, set.issued_at)
-  kept_sets.keep(folder, set.register, () => copy transmittal.bytes)
-  save_transmittal(folder, set.register.set_number, transmittal)
+  kept_sets.keep(store, set.register, () => copy transmittal.bytes)
+  save_transmittal(store, set.register.set_number, transmittal)
   transmittal
 }
 
-fn save_transmittal(folder: io.Folder, set_number: Int, text: Str) {
+fn save_transmittal(store: io.Folder, set_number: Int, text: Str) {
   claim if succeeds { io.Folder.save_new(durable: true) returned _ }
   claim before io.Folder.save_new(_, name, data, _, _) {
     name == transmittal_name(set_number) and data == text.bytes
   }
 
-  folder.save_new(transmittal_name(set_number), text)
+  store.save_new(transmittal_name(set_number), text)
 }
 
-fn save_register(folder: io.Folder, set: IssueSet) {
+fn save_register(store: io.Folder, set: IssueSet) {
   claim if succeeds {
     io.Folder.save(path: register_name, durable: true) returned _
   }
@@ -168,36 +176,36 @@ fn save_register(folder: io.Folder, set: IssueSet) {
     name == register_name and json.means_as_saved(data, set)
   }
 
-  folder.save(register_name, json.pretty(json.encode(set)) + "\n")
+  store.save(register_name, json.pretty(json.encode(set)) + "\n")
 }
 
-fn save_table(folder: io.Folder, register: Register) {
+fn save_table(store: io.Folder, register: Register) {
   claim if succeeds { io.Folder.save returned _ }
   claim before io.Folder.save(_, name, _, _, _) { name == "revisions.csv" }
 
-  folder.save(table_name, reports.revision_table(register))
+  store.save(table_name, reports.revision_table(register))
 }
 
 // Whether the latest set's table has been saved, though someone may have added notes to it since.
-pub fn has_own_table(folder: io.Folder, register: Register) -> Bool {
-  if not folder.exists(table_name) { return false }
-  if kept_sets.is_kept(folder, register.set_number) { return true }
-  saved = folder.read(table_name)
+pub fn has_own_table(store: io.Folder, register: Register) -> Bool {
+  if not store.exists(table_name) { return false }
+  if kept_sets.is_kept(store, register.set_number) { return true }
+  saved = store.read(table_name)
   if reports.has_rows_of(saved, register) { return true }
 
   // A job from before sets were kept has no copies, and only its table can show an interruption.
-  reports.sets_in_table(saved).is_empty() and not copies.are_kept(folder)
+  reports.sets_in_table(saved).is_empty() and not copies.are_kept(store)
 }
 
 // A table that's there is left as it is, since someone may have added notes to it.
-pub fn restore_table(folder: io.Folder, register: Register) {
-  if not folder.exists(table_name) { save_table(folder, register) }
+pub fn restore_table(store: io.Folder, register: Register) {
+  if not store.exists(table_name) { save_table(store, register) }
 }
 
 // The system releases the lock however the process ends, so it's never left stale. It's on a
 // folder, because a lock file would be private to the first user who ran the watcher.
 pub fn lock_for_watching(top: Path) -> io.Lock {
-  io.Folder.open_or_create("{top}/register/.watch-lock")
+  io.Folder.open_or_create("{store_path(top)}/.watch-lock")
       .lock(0s) catch io.Error { reason: :busy, .. } {
     fail error.other("{top.display()} is already being watched")
   }
@@ -210,7 +218,7 @@ pub fn save_pending_list(top: Path, list: Str) {
 }
 
 // Returns the moves that have been seen since the register's latest set. No others count.
-pub fn load_moves(sheets: io.Folder, register: Register) -> Moves {
+pub fn load_moves(folder: io.Folder, register: Register) -> Moves {
   claim if succeeds { result.after_set == register.set_number }
 
   // It has the saved renames if they were seen for that very set, and otherwise none.
@@ -223,7 +231,7 @@ pub fn load_moves(sheets: io.Folder, register: Register) -> Moves {
       }
   }
 
-  saved = load<Moves>(sheets, "{folder_name}/{moves_name}")
+  saved = load<Moves>(folder, "{folder_name}/{moves_name}")
   if saved is some(moves) and moves.after_set == register.set_number { return moves }
   Moves { after_set: register.set_number }
 }
