@@ -78,44 +78,72 @@ pub fn latest_set(folder: io.Folder) -> IssueSet? {
   revisions = folder.read(table_path) catch io.Error { reason: :missing, .. } { [] }
   kept = kept_sets.numbers(folder)
   latest = load<IssueSet>(folder, register_path)
+  if latest is some(set) { check_undamaged(folder, set.register) }
+
+  // A register that was lost, or restored from a backup, would reuse letters.
+  set_number = latest?.register.set_number else 0
+  check_no_later_transmittal(folder, names, set_number)
+  check_no_later_row(folder, revisions, set_number)
+  check_no_later_kept_set(folder, kept, set_number)
+  latest
+}
+
+fn check_undamaged(folder: io.Folder, register: Register) {
+  claim if succeeds { 0 < register.set_number < Size.largest() }
 
   // Every set has a number and a sheet. If either field is left out, it reads as an empty
   // register's.
-  if latest is some(set) and (set.register.set_number == 0 or set.register.sheets.is_empty()) {
+  if register.set_number == 0 or register.sheets.is_empty() {
     fail error.other(
       "{folder.name_of(register_path)} is damaged: it has no set number or no sheets"
     )
   }
 
-  set_number = latest?.register.set_number else 0
-  if set_number == Size.largest() {
+  if register.set_number == Size.largest() {
     fail error.other(
       "{folder.name_of(register_path)} is damaged: its set number is too large to go on from"
     )
   }
+}
 
-  // A register that was lost, or restored from a backup, would reuse letters. Any later transmittal
-  // shows that, even if the very next one has been filed somewhere else.
-  if names.first_where(name => (transmittal_number(name) else 0) > set_number) is some(later) {
-    path = folder.name_of("{folder_name}/{later}")
-    fail error.other("{path} already exists, so the register is missing or out of date")
+// Any later one counts, since the very next may have been filed somewhere else.
+fn check_no_later_transmittal(folder: io.Folder, names: [Text], set_number: Size) {
+  claim if succeeds {
+    every name in names {
+      if transmittal_number(name) is some(number) { number <= set_number }
+    }
   }
 
-  // So does the revision table, if they all have been.
+  later = names.first_where(name => (transmittal_number(name) else 0) > set_number) else return
+  fail out_of_date("{folder.name_of("{folder_name}/{later}")} already exists")
+}
+
+// The revision table shows a later set even if all the transmittals have been filed.
+fn check_no_later_row(folder: io.Folder, revisions: [u8], set_number: Size) {
+  claim if succeeds {
+    any reports.sets_in_table(parsed) returned numbers {
+      parsed == revisions and every number in numbers { number <= set_number }
+    }
+  }
+
   if reports.sets_in_table(revisions).max() is some(later) and later > set_number {
-    path = folder.name_of(table_path)
-    fail error.other(
-      "{path} has a revision from set {later}, so the register is missing or out of date"
-    )
+    fail out_of_date("{folder.name_of(table_path)} has a revision from set {later}")
+  }
+}
+
+// A kept set shows a later set even if that gave no new letter.
+fn check_no_later_kept_set(folder: io.Folder, kept: [Int], set_number: Size) {
+  claim if succeeds {
+    every number in kept { number <= set_number }
   }
 
-  // A kept set shows it even if that set gave no new letter.
   if kept.max() is some(later) and later > set_number {
-    path = folder.name_of(kept_sets.path_of(later))
-    fail error.other("{path} already exists, so the register is missing or out of date")
+    fail out_of_date("{folder.name_of(kept_sets.path_of(later))} already exists")
   }
+}
 
-  latest
+fn out_of_date(evidence: LogLine) -> error.Error {
+  error.other("{evidence}, so the register is missing or out of date")
 }
 
 fn load<T: Json + Owned>(folder: io.Folder, path: Str) -> T? {
