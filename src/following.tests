@@ -10,7 +10,7 @@ fn issue(sheets: Str) {
   folder = io.Folder.open_to_read("job")
   register = records.load_register(folder)
   next = register.next_set(pairs(sheets), records.load_moves(folder, register))
-  _ = records.publish(store, IssueSet { issued_at: Moment.epoch(), register: next })
+  _ = records.publish(store, IssueSet { issued_at: Moment.epoch(), register: next }, :new_set)
 }
 
 fn event(kind: unix.ChangeKind, name: Str = "", move_id: Int = 0) -> List<unix.Change> {

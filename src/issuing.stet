@@ -8,6 +8,7 @@ import ./records { IssueSet }
 import ./register { Contents, Register }
 import ./renames { Moves }
 import ./reports
+import ./revision_table
 import ./sheets
 import ./taking_over { Asked }
 
@@ -23,14 +24,14 @@ pub fn issue(top: Path, is_first: Bool, asked: Asked = Map()) {
       and last taking_over.give_letters(given, _) returned next
       and identical(given, usual)
       and ((not usual.has_changes() and asked.is_empty())
-        or (last records.publish(_, set, has_table) returned _
+        or (last records.publish(_, set, occasion) returned _
           and identical(set.register, next)
-          and not has_table))
+          and occasion is :new_set))
   }
 
   // Nor without leaving a revision table, unless the job still has no set.
   claim if succeeds {
-    records.save_table returned _
+    revision_table.save returned _
       or (any io.Folder.exists(_, name) returned true { name == "revisions.csv" })
       or (last records.latest_set returned none and records.publish never called)
   }
@@ -55,12 +56,13 @@ pub fn issue(top: Path, is_first: Bool, asked: Asked = Map()) {
   sheets.warn_of_links(folder)
   next = taking_over.give_letters(register.next_set(contents, moves), asked)
   if not next.has_changes() {
-    if latest is not none { records.restore_table(store, register) }
+    if latest is not none { revision_table.update(store, register, :nothing_pending) }
     if not was_unfinished { io.write_stdout(reports.pending(next)) }
     return
   }
 
-  publish(store, IssueSet { issued_at: Clock.now(), register: next })
+  new_set = IssueSet { issued_at: Clock.now(), register: next }
+  announce(new_set.register, records.publish(store, new_set, :new_set))
 }
 
 // An older set may have a name that's now ignored, such as a backup's. It went out all the same.
@@ -121,13 +123,12 @@ fn finish(store: io.Folder, set: IssueSet) -> Bool {
   logging.log(:warn, "finishing a set that has no transmittal", numbers: [
     ("set", set.register.set_number),
   ])
-  publish(store, set, has_table: records.has_own_table(store, set.register))
+  announce(set.register, records.publish(store, set, :finishing_set))
   true
 }
 
-fn publish(store: io.Folder, set: IssueSet, has_table: Bool = false) {
-  transmittal = records.publish(store, set, has_table)
-  log_set(set.register)
+fn announce(register: Register, transmittal: Str) {
+  log_set(register)
   io.write_stdout(transmittal)
 }
 

@@ -11,6 +11,7 @@ import ./kept_sets
 import ./records { IssueSet }
 import ./register { Register }
 import ./reports
+import ./revision_table
 import ./sheets
 import ./taking_over { Asked }
 import ./watching
@@ -110,11 +111,11 @@ claim before reports.transmittal(register, _) {
 }
 
 // The revision table is made from the register that's on the disk, and never from a pending one.
-claim before records.save_table(_, register) { is_on_disk(register) }
+claim before revision_table.save(_, register) { is_on_disk(register) }
 
 // A table that's there is only replaced for a new set, or for one that was found not to be kept. A
 // set is kept after its table is saved, so a kept one has had its own.
-claim before records.save_table(_, register) {
+claim before revision_table.save(_, register) {
   (last taking_over.give_letters returned next and identical(register, next))
     or any io.Folder.exists(_, name) returned false {
       name == "revisions.csv" or name.starts_with("sets/")
@@ -154,7 +155,7 @@ claim never uses files except [
 // Each of these claims the one file that it replaces, so a transmittal is never overwritten.
 claim never uses io.Folder.save except [
   records.save_register,
-  records.save_table,
+  revision_table.save,
   records.save_pending_list,
   records.save_moves,
 ]

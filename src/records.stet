@@ -4,20 +4,18 @@
 import error
 import io
 import json { Json }
-import ./copies
 import ./kept_sets
 import ./numbered_files
 import ./register { Register }
 import ./renames { Moves }
 import ./reports
+import ./revision_table { Occasion }
 
 pub const folder_name = "register"
 const register_name = "register.json"
 pub const register_path: Text = "{folder_name}/{register_name}"
 const transmittal_prefix = "transmittal"
 const moves_name = "moves.json"
-const table_name = "revisions.csv"
-const table_path: Text = "{folder_name}/{table_name}"
 
 // What the register file holds. It has all that the set's table and transmittal are made from.
 pub data IssueSet { issued_at: Moment, register: Register }
@@ -58,9 +56,11 @@ pub fn latest_set(folder: io.Folder) -> IssueSet? {
 
   // Nor from one that's older than a row of the revision table.
   claim if succeeds {
-    (any io.Folder.read(_, path, _) failed e { path == table_path and e.reason is :missing })
+    (any io.Folder.read(_, path, _) failed e {
+      path == revision_table.path and e.reason is :missing
+    })
       or any io.Folder.read(_, path, _) returned saved {
-        path == table_path and any reports.sets_in_table(parsed) returned numbers {
+        path == revision_table.path and any revision_table.sets_in(parsed) returned numbers {
           parsed == saved
             and every number in numbers { number <= (result?.register.set_number else 0) }
         }
@@ -75,7 +75,7 @@ pub fn latest_set(folder: io.Folder) -> IssueSet? {
 
   // The register is read last, or a set that's issued in between would make it look old.
   names = folder.list_names(folder_name) catch io.Error { reason: :missing, .. } { [] }
-  revisions = folder.read(table_path) catch io.Error { reason: :missing, .. } { [] }
+  revisions = folder.read(revision_table.path) catch io.Error { reason: :missing, .. } { [] }
   kept = kept_sets.numbers(folder)
   latest = load<IssueSet>(folder, register_path)
   if latest is some(set) { check_undamaged(folder, set.register) }
@@ -121,13 +121,13 @@ fn check_no_later_transmittal(folder: io.Folder, names: [Text], set_number: Size
 // The revision table shows a later set even if all the transmittals have been filed.
 fn check_no_later_row(folder: io.Folder, revisions: [u8], set_number: Size) {
   claim if succeeds {
-    any reports.sets_in_table(parsed) returned numbers {
+    any revision_table.sets_in(parsed) returned numbers {
       parsed == revisions and every number in numbers { number <= set_number }
     }
   }
 
-  if reports.sets_in_table(revisions).max() is some(later) and later > set_number {
-    fail out_of_date("{folder.name_of(table_path)} has a revision from set {later}")
+  if revision_table.sets_in(revisions).max() is some(later) and later > set_number {
+    fail out_of_date("{folder.name_of(revision_table.path)} has a revision from set {later}")
   }
 }
 
@@ -173,13 +173,17 @@ fn transmittal_number(name: Str) -> Int? { numbered_files.number_in(transmittal_
 // Writes the set's files, and returns its transmittal. That comes last, so that nobody can be sent
 // letters that the register doesn't have, or a set that isn't kept. A kept set has to follow the
 // register, or a crash between the two would make the register look old.
-pub fn publish(store: io.Folder, set: IssueSet, has_table: Bool = false) -> Text {
+pub fn publish(store: io.Folder, set: IssueSet, occasion: Occasion) -> Text {
   claim if succeeds { save_transmittal returned _ }
-  claim before kept_sets.keep(_, _, _) { has_table or save_table returned _ }
+  claim before kept_sets.keep(_, _, _) {
+    revision_table.save returned _
+      or (occasion is not :new_set and last revision_table.is_due returned false)
+  }
+
   claim before save_transmittal(_, _, _) { kept_sets.keep returned _ }
 
   save_register(store, set)
-  if not has_table { save_table(store, set.register) }
+  revision_table.update(store, set.register, occasion)
   transmittal = reports.transmittal(set.register, set.issued_at)
   kept_sets.keep(store, set.register, () => copy transmittal.bytes)
   save_transmittal(store, set.register.set_number, transmittal)
@@ -205,29 +209,6 @@ fn save_register(store: io.Folder, set: IssueSet) {
   }
 
   store.save(register_name, json.pretty(json.encode(set)) + "\n")
-}
-
-fn save_table(store: io.Folder, register: Register) {
-  claim if succeeds { io.Folder.save returned _ }
-  claim before io.Folder.save(_, name, _, _, _) { name == "revisions.csv" }
-
-  store.save(table_name, reports.revision_table(register))
-}
-
-// Whether the latest set's table has been saved, though someone may have added notes to it since.
-pub fn has_own_table(store: io.Folder, register: Register) -> Bool {
-  if not store.exists(table_name) { return false }
-  if kept_sets.is_kept(store, register.set_number) { return true }
-  saved = store.read(table_name)
-  if reports.has_rows_of(saved, register) { return true }
-
-  // A job from before sets were kept has no copies, and only its table can show an interruption.
-  reports.sets_in_table(saved).is_empty() and not copies.are_kept(store)
-}
-
-// A table that's there is left as it is, since someone may have added notes to it.
-pub fn restore_table(store: io.Folder, register: Register) {
-  if not store.exists(table_name) { save_table(store, register) }
 }
 
 // The system releases the lock however the process ends, so it's never left stale. It's on a

@@ -8,7 +8,7 @@ fn job_at_set(set_number: Int) -> io.Folder {
   var register = Register {}
   for number in 1..=set_number {
     register = register.next_set(Map.of_pairs([("a.dwg", "{number}")]))
-    _ = publish(store, IssueSet { issued_at: Moment.epoch(), register })
+    _ = publish(store, IssueSet { issued_at: Moment.epoch(), register }, :new_set)
     store.remove(transmittal_name(number))
   }
 

@@ -111,7 +111,7 @@ fn pack_rows(set: Listing, held: Listing) -> List<List<Text>> {
 
 fn letters_in(set: Listing, name: Str) -> Text { set.sheets.get(name)?.revision.text() else "-" }
 
-const since_heading = "Since set"
+pub const since_heading = "Since set"
 
 // Gives the latest letter of every name that has been issued, as CSV for a spreadsheet.
 pub fn revision_table(register: Register) -> Text {
@@ -125,47 +125,6 @@ pub fn revision_table(register: Register) -> Text {
 
   // Without the byte-order mark, Excel garbles names that aren't ASCII.
   "\u{feff}{writer.take_text()}"
-}
-
-// Reads back the "Since set" of each row that can be understood. A spreadsheet may have saved the
-// table, and moved the column or its heading. With no heading, a row has to be as it was written.
-pub fn sets_in_table(saved: [u8]) -> List<Int> {
-  rows = valid_rows(saved.utf8_lossy())
-  column = rows.filter_map(row => row.find(since_heading)).first()
-  rows.filter_map(row => match column {
-    some(at) => (try row.get(at)).trim().parse_digits(10)
-    none => if row is [_, _, since, "current" | "withdrawn"] {
-      since.parse_digits(10)
-    } else {
-      none
-    }
-  })
-}
-
-// Whether a saved table has each of the register's rows, whatever has been added around or after
-// them. Every set changes a row, so an earlier set's table doesn't.
-pub fn has_rows_of(saved: [u8], register: Register) -> Bool {
-  found = Set.of(valid_rows(saved.utf8_lossy()).map(row => copy row.first_items(4)))
-  valid_rows(revision_table(register))[1..].all(row => found.has(row))
-}
-
-// Leaves out the lines that aren't CSV. A quote that's never closed costs only its own line.
-fn valid_rows(text: Str) -> List<List<Text>> {
-  var reader = csv.line_reader(','), lines = text.split('\n'), rows = List<List<Text>>()
-  (reader.reread_after_error, reader.max_row_bytes) = (true, Size.largest())
-  loop {
-    step = if reader.reread_next() is some(reread) {
-      reread
-    } else if lines.next() is some(line) {
-      reader.add_line("{line}\n")
-    } else if reader.is_mid_row() {
-      reader.end()
-    } else {
-      return rows
-    }
-
-    if step is :row { rows.push(reader.row) }
-  }
 }
 
 fn spell_rows(rows: [List<Text>]) -> List<List<Text>> {
