@@ -85,10 +85,7 @@ fn read_and_copy(folder: io.Folder, store: io.Folder, register: Register) -> (Co
   loop {
     // The moves are read second, which gives the watcher time to save the last of them. They can't
     // wait for the copies, or they might have renames that came long after the reading.
-    contents = sheets.read_settled(
-      folder,
-      found => register.has_deletion(found, records.load_moves(folder, register)),
-    )
+    contents = sheets.read_settled(folder, register)
     moves = records.load_moves(folder, register)
     changed = copies.keep(folder, store, contents, trusted: issued) else return (contents, moves)
     tries += 1

@@ -189,10 +189,7 @@ fn status(top: Path, asked: Asked) {
 
   folder = io.Folder.open_to_read(top)
   register = records.load_register(folder)
-  contents = sheets.read_current(
-    folder,
-    found => register.has_deletion(found, records.load_moves(folder, register)),
-  )
+  contents = sheets.read_current(folder, register)
   sheets.warn_of_links(folder)
   usual = register.next_set(contents, records.load_moves(folder, register))
   io.write_stdout(reports.pending(taking_over.give_letters(usual, asked)))

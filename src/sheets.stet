@@ -5,7 +5,8 @@ import io
 import logging
 import sha256
 import tasks
-import ./register { Contents, Digest }
+import ./records
+import ./register { Contents, Digest, Register }
 
 // How long the folder has to stay the same to count as settled, and how often to wait for that.
 const settling_time = 500ms
@@ -80,46 +81,60 @@ fn Scanner.known_digest(self, entry: io.Entry) -> Digest? {
 
 // Reads every sheet at a moment when nobody is saving. Half-way through a save, a sheet may be cut
 // short, or be missing while its program writes the new file under an ignored name.
-pub fn read_settled<E>(folder: io.Folder, has_deletion: fn(Contents) -> Bool fails E) -> Contents {
-  var scanner = Scanner.new(), tries = 0
+pub fn read_settled(folder: io.Folder, register: Register) -> Contents {
+  var scanner = Scanner.new(), tries = Tries {}
   loop {
     contents = scanner.scan(folder).whole_contents()
-    wait_to_settle(folder)
-    name = scanner.unsettled_file(folder, () => has_deletion(contents)) else return contents
-    tries += 1
-    if tries == max_tries { fail still_being_saved(folder, name) }
+    tries.wait(folder)
+    name = scanner.unsettled_file(folder, register, contents) else return contents
+    tries.fail_if_spent(folder, name)
   }
 }
 
 // Reads every sheet as it is now, unless one would be called deleted. That waits for the ignored
-// files to be still, but not for the sheets.
-pub fn read_current<E>(folder: io.Folder, has_deletion: fn(Contents) -> Bool fails E) -> Contents {
-  var scanner = Scanner.new(), tries = 0
+// files to be still, but not for the sheets, so each try returns the reading from after its wait.
+pub fn read_current(folder: io.Folder, register: Register) -> Contents {
+  var scanner = Scanner.new(), tries = Tries {}
+  var contents = scanner.scan(folder).whole_contents()
+  if not would_delete(folder, register, contents) { return contents }
   loop {
     before = copy scanner.ignored
+    tries.wait(folder)
     contents = scanner.scan(folder).whole_contents()
-    if not has_deletion(contents) { return contents }
-    if tries > 0 {
-      name = first_difference(before, scanner.ignored) else return contents
-      if tries == max_tries { fail still_being_saved(folder, name) }
-    }
-
-    wait_to_settle(folder)
-    tries += 1
+    if not would_delete(folder, register, contents) { return contents }
+    name = first_difference(before, scanner.ignored) else return contents
+    tries.fail_if_spent(folder, name)
   }
 }
 
-fn wait_to_settle(folder: io.Folder) {
-  if tasks.sleep(settling_time) is not :woke { fail folder.error("", :canceled) }
+// The moves are loaded each time, since the watcher may just have saved the rename that explains a
+// missing sheet.
+fn would_delete(folder: io.Folder, register: Register, contents: Contents) -> Bool {
+  register.has_deletion(contents, records.load_moves(folder, register))
 }
 
-fn still_being_saved(folder: io.Folder, name: Str) -> error.Error {
-  error.other("{folder.name_of(name)} is still being saved, or is open for writing")
+// A try is one wait for the folder to be still, and a look at whether it was.
+type Tries { count: Int = 0 }
+
+fn Tries.wait(edit self, folder: io.Folder) {
+  if tasks.sleep(settling_time) is not :woke { fail folder.error("", :canceled) }
+  @count += 1
+}
+
+fn Tries.fail_if_spent(self, folder: io.Folder, unsettled: Str) {
+  if @count == max_tries {
+    fail error.other("{folder.name_of(unsettled)} is still being saved, or is open for writing")
+  }
 }
 
 // Finds a sheet that's open for writing, or has changed, arrived or gone since the last scan. If a
 // sheet would be called deleted, an ignored file that has changed, arrived or gone counts too.
-fn Scanner.unsettled_file<E>(self, folder: io.Folder, has_deletion: fn() -> Bool fails E) -> Text? {
+fn Scanner.unsettled_file(
+  self,
+  folder: io.Folder,
+  register: Register,
+  contents: Contents,
+) -> Text? {
   // This comes before the listing, which then shows any write that was made before a close.
   for name, _ in @readings {
     if folder.is_open_for_writing(name) == true { return name }
@@ -130,7 +145,7 @@ fn Scanner.unsettled_file<E>(self, folder: io.Folder, has_deletion: fn() -> Bool
   listed = Set.of(entries.map(entry => entry.name))
   if @readings.keys().first_where(name => not listed.has(name)) is some(name) { return name }
   changed = try first_difference(@ignored, ignored)
-  if has_deletion() { changed } else { none }
+  if would_delete(folder, register, contents) { changed } else { none }
 }
 
 fn first_difference(before: Ignored, now: Ignored) -> Text? {
