@@ -8,6 +8,7 @@ import ./copies
 import ./handing_back
 import ./issuing
 import ./kept_sets
+import ./previewing
 import ./records { IssueSet }
 import ./register { Register }
 import ./reports
@@ -172,29 +173,6 @@ claim never uses io.Folder.rename_new except [copies.keep]
 claim never uses io.Folder.remove_tree except [copies.keep]
 claim never uses io.Folder.stage_with except [copies.keep, handing_back.add_sheet]
 
-fn status(top: Path, asked: Asked) {
-  // It lists what `next_set` makes of the register and the sheets that it read, with the letters
-  // that are asked for.
-  claim before reports.pending(listed) {
-    last Register.next_set(before, contents, _) returned usual
-      and last taking_over.give_letters(given, letters) returned next
-      and identical(given, usual)
-      and identical(letters, asked)
-      and identical(listed, next)
-      and last records.load_register returned loaded
-      and identical(before, loaded)
-      and last sheets.Scan.whole_contents returned whole
-      and identical(contents, whole)
-  }
-
-  folder = io.Folder.open_to_read(top)
-  register = records.load_register(folder)
-  contents = sheets.read_current(folder, register)
-  sheets.warn_of_links(folder)
-  usual = register.next_set(contents, records.load_moves(folder, register))
-  io.write_stdout(reports.pending(taking_over.give_letters(usual, asked)))
-}
-
 fn Command.at_values(self) -> List<cli.AnyText> {
   match self {
     :status(_, options) => options.at
@@ -207,7 +185,7 @@ fn run(command: Command, asked: Asked) {
   match command {
     :watch(folder) =>
       _ = sockets.until_signal([:int, :term, :hup], 5s, () => watching.watch(folder.path()))
-    :status(folder, _) => status(folder.path(), asked)
+    :status(folder, _) => previewing.status(folder.path(), asked)
     :issue(folder, options) => issuing.issue(folder.path(), is_first: options.first, asked)
     :get(folder, sheet, letter) => handing_back.get(folder.path(), sheet, letter)
     :pack(folder, set, dest, options) =>
