@@ -125,14 +125,6 @@ fn finish(store: io.Folder, set: IssueSet) -> Bool {
 }
 
 fn announce(register: Register, transmittal: Str) {
-  log_set(register)
+  reports.log_set(register)
   io.write_stdout(transmittal)
-}
-
-pub fn log_set(register: Register) {
-  logging.log(:info, "set issued", numbers: [
-    ("set", register.set_number),
-    ("sheets", register.sheets.count((_, sheet) => sheet.is_in_set())),
-    ("new_revisions", register.sheets.count((_, sheet) => sheet.has_new_revision())),
-  ])
 }

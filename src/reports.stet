@@ -1,8 +1,9 @@
 // The documents that people read: the transmittal, the revision table, the pending list and a
-// pack's contents.
+// pack's contents. The log's line for a set is here too.
 part report_rules
 
 import csv
+import logging
 import system
 import time
 import unicode
@@ -110,6 +111,15 @@ fn pack_rows(set: Listing, held: Listing) -> List<List<Text>> {
 }
 
 fn letters_in(set: Listing, name: Str) -> Text { set.sheets.get(name)?.revision.text() else "-" }
+
+// Logs a set that has gone out. The issue that makes it does this, and so does a watcher.
+pub fn log_set(register: Register) {
+  logging.log(:info, "set issued", numbers: [
+    ("set", register.set_number),
+    ("sheets", register.sheets.count((_, sheet) => sheet.is_in_set())),
+    ("new_revisions", register.sheets.count((_, sheet) => sheet.has_new_revision())),
+  ])
+}
 
 pub const since_heading = "Since set"
 

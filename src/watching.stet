@@ -1,5 +1,6 @@
-// The watch command. It only marks sheets: an issue reads them all again, so it's right even if
-// nothing was watching.
+// The watch command. It passes the folder's events to a follower, which saves the renames, and to a
+// marker, which keeps the pending list and the log. An issue reads every sheet for itself, so all
+// that it takes from here is the renames.
 import cores
 import error
 import file_watch
@@ -10,7 +11,6 @@ import system
 import tasks
 import unix
 import ./following { Follower }
-import ./issuing
 import ./records
 import ./register { Contents, Register, Sheet }
 import ./reports
@@ -44,7 +44,7 @@ type Marker {
 // What the log has said about a pending sheet.
 data Mark { change: Text, old_letters: Text, new_letters: Text }
 
-// Keeps the pending list up to date until the task is canceled.
+// Saves the renames and keeps the pending list up to date, until the task is canceled.
 pub fn watch(top: Path) {
   _ = io.Folder.open_to_read(top)  // A mistyped folder mustn't be created.
   _lock = records.lock_for_watching(top)
@@ -118,6 +118,7 @@ fn is_skipped(path: [u8], is_folder: Bool) -> Bool {
 }
 
 // Waits up to `wait` for a change, and then gathers more until a pause, or for at most `limit`.
+// It returns them for the marker, and the follower has had each as it came.
 fn gather_changes(
   edit tree: file_watch.TreeWatch,
   top: Path,
@@ -125,11 +126,11 @@ fn gather_changes(
   limit: Duration,
   unfollowed: concurrent fn(take queue.Request<Changes>) -> queue.Response<Changes>,
 ) -> Changes {
-  var changes = next_changes(edit tree, wait, unfollowed)
+  var changes = read_and_forward(edit tree, wait, unfollowed)
   var latest = copy changes
   tasks.limit_waits(limit, () => {
     while not latest.is_empty() and not latest.any(change => change.kind is :watch_ended) {
-      latest = next_changes(edit tree, pause, unfollowed)
+      latest = read_and_forward(edit tree, pause, unfollowed)
       changes.extend(latest)
     }
   })
@@ -141,9 +142,10 @@ fn gather_changes(
   changes
 }
 
-// The follower gets the changes at once, since an issue may need a rename before there's a pause.
-// It gets an empty batch too, and then tries again if a save has failed.
-fn next_changes(
+// Returns the next changes, and forwards them to the follower at once, since an issue may need a
+// rename before there's a pause. It gets an empty batch too, and then tries again if a save has
+// failed.
+fn read_and_forward(
   edit tree: file_watch.TreeWatch,
   wait: Duration,
   unfollowed: concurrent fn(take queue.Request<Changes>) -> queue.Response<Changes>,
@@ -179,7 +181,7 @@ fn Marker.refresh(edit self) {
       fail error.other("set {number} has been issued, so the register is missing or out of date")
     }
 
-    issuing.log_set(register)
+    reports.log_set(register)
     @pending.clear()
   }
 
