@@ -110,7 +110,7 @@ pub fn Register.next_set(self, contents: Contents, moves: Moves = Moves {}) -> R
   claim every from, sheet in result.sheets {
     every to, arrival in result.sheets {
       if sheet.event is :deleted
-          and renames.is_allowed(self, contents, from, to)
+          and renames.passes_may_rename(self, contents, from, to)
           and (moves.was_seen(from, to) or renames.is_alike(self, contents, from, to)) {
         arrival.event is :renamed_from(other) and renames.is_alike(self, contents, other, to)
       }

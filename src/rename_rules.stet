@@ -20,19 +20,20 @@ pub spec fn is_only_renamed(register: Register, contents: Contents) -> Bool {
   }
 }
 
-// A proof can't tell that `may_rename` returns, since a revision may be of any length.
-pub spec fn is_allowed(register: Register, contents: Contents, from: Str, to: Str) -> Bool {
+// `may_rename` returns, and says yes. A proof can't tell that it always returns, since a revision
+// may be of any length.
+pub spec fn passes_may_rename(register: Register, contents: Contents, from: Str, to: Str) -> Bool {
   register.may_rename(contents, from, to) returns _ and register.may_rename(contents, from, to)
 }
 
 spec fn fits(register: Register, contents: Contents, from: Str, to: Str) -> Bool {
-  is_allowed(register, contents, from, to) and is_alike(register, contents, from, to)
+  passes_may_rename(register, contents, from, to) and is_alike(register, contents, from, to)
 }
 
 // Each pair is allowed, and was either seen or has the same contents.
 pub spec fn Renames.is_founded(self, register: Register, contents: Contents, moves: Moves) -> Bool {
   every from, to in @new_names {
-    is_allowed(register, contents, from, to)
+    passes_may_rename(register, contents, from, to)
       and (moves.was_seen(from, to) or is_alike(register, contents, from, to))
   }
 }
@@ -62,7 +63,7 @@ pub spec fn Renames.respects_move(
   moves: Moves,
   to: Str,
 ) -> Bool {
-  if moves.issued_names.get(to) is some(from) and is_allowed(register, contents, from, to) {
+  if moves.issued_names.get(to) is some(from) and passes_may_rename(register, contents, from, to) {
     (@new_names.get(from) is some(chosen) and moves.was_seen(from, chosen))
       or @is_unedited(register, contents, to)
   }
@@ -98,7 +99,7 @@ spec fn Renames.is_beyond_doubt(
   from: Str,
   to: Str,
 ) -> Bool {
-  is_allowed(register, contents, from, to) and every other, _ in register.sheets {
+  passes_may_rename(register, contents, from, to) and every other, _ in register.sheets {
     if fits(register, contents, other, to) { @new_names.has(other) }
   }
 }
@@ -146,8 +147,8 @@ proof fn drawings_come_first(
   }
 }
 
-// All that holds once the files have been paired by their contents.
-spec fn Renames.is_settled(
+// All that holds after `find`'s third pass, and that its fourth has to keep true.
+spec fn Renames.is_paired_by_contents(
   self,
   missing: Missing,
   register: Register,

@@ -44,9 +44,12 @@ pub type Renames {
   claim every from, to in @new_names { @old_names.get(to) == from }
   claim every to, from in @old_names { @new_names.get(from) == to }
 
-// Pairs each missing sheet with the name that it was seen to move to, or else with a new file that
-// has the same contents. If several are alike, they pair up in order. The watcher may have missed
-// later renames, so it's in doubt about a file that has another missing sheet's contents.
+// Pairs the missing sheets with files under new names, in four passes, surest first:
+// 1. `find_unedited` pairs each sheet that was seen to move to a file that still has its contents.
+// 2. `add_edited` pairs the others that were seen to move. But the watcher may have missed later
+//    renames, so a file that has another missing sheet's contents is set aside as doubted.
+// 3. `add_alike` pairs the rest by their contents. If several are alike, they pair up in order.
+// 4. `add_doubted` takes the watcher's word for each doubted file that no sheet has needed.
 pub fn find(register: Register, contents: Contents, moves: Moves) -> Renames {
   // No rename is made up, and none is missed.
   claim result.is_founded(register, contents, moves)
@@ -171,12 +174,12 @@ fn Renames.add_doubted(
   moves: Moves,
   take names: List<Text>,
 ) {
-  proved require @is_settled(missing, register, contents, moves)
+  proved require @is_paired_by_contents(missing, register, contents, moves)
   proved require every to: Text {
     names.has(to) or @respects_move(register, contents, moves, to)
   }
 
-  claim @is_settled(missing, register, contents, moves)
+  claim @is_paired_by_contents(missing, register, contents, moves)
   claim every to: Text { @respects_move(register, contents, moves, to) }
   claim if (old self).has_all_alike(register, contents) { identical(self, old self) }
 
@@ -203,8 +206,8 @@ fn Renames.follow_edit(
   moves: Moves,
   name: Str,
 ) -> Text? {
-  proved require @is_settled(missing, register, contents, moves)
-  claim @is_settled(missing, register, contents, moves)
+  proved require @is_paired_by_contents(missing, register, contents, moves)
+  claim @is_paired_by_contents(missing, register, contents, moves)
   claim if (old self).has_all_alike(register, contents) { identical(self, old self) }
   claim every to: Text {
     if to == name or (old self).respects_move(register, contents, moves, to) {
